@@ -1,0 +1,21 @@
+// What the kernel needs from the device around it.
+import ./time { Ticks }
+
+// One release of a task. `task` is the task's position in its list, and `number` counts that task's
+// jobs from 1.
+pub data Job { task: Size, number: Int, released: Ticks }
+
+// Why a critical job published nothing.
+pub type Withheld = no_match | late
+
+pub port Board {
+  // Fills in a critical job's input, which starts as zeros. It's called once, at the job's release.
+  read_input(job: Job, edit input: [u8])
+
+  // Takes an output on which two runs of the job agreed.
+  publish(job: Job, now: Ticks, output: [u8])
+
+  // Says that a critical job has ended with no output, so that the device can fall back on
+  // something.
+  withhold(job: Job, now: Ticks, reason: Withheld)
+}
