@@ -1,0 +1,18 @@
+// How a user describes work.
+import ./time { Span, Ticks }
+
+// A task releases a job at `offset`, and again after each `period`. The job has `deadline` ticks
+// from its release, and one run of it takes at most `cost`, including the comparison that follows.
+//
+// A task has one set of buffers, so each of its jobs has to end before the next is released.
+pub data Timing { period: Span, deadline: Span, cost: Span, offset: Ticks = 0 }
+  where deadline <= period
+
+// `compute` turns a job's saved input into its output, which starts as zeros. A stored function
+// can't use ports or keep state, so only a fault can make two runs differ.
+pub data CriticalTask {
+  timing: Timing,
+  input_size: Size,
+  output_size: Size,
+  compute: fn([u8], edit [u8]),
+}
