@@ -1,0 +1,29 @@
+test "releases and deadlines come in order of time, and then of slot" {
+  var timers = Timers.new([
+    Timing { period: 4, deadline: 4, cost: 1, offset: 2 },
+    Timing { period: 6, deadline: 1, cost: 1 },
+  ])
+
+  var seen = List<(Int, Int, Bool)>()
+  while timers.quiet_until(11) < 11 {
+    now = timers.quiet_until(11)
+    if now > 0 and seen.last()?.0 != now { expect timers.take_due(now - 1) is none }
+    alarm = timers.take_due(now) else panic("an alarm is due")
+    seen.push((now, alarm.slot, alarm.is_release))
+  }
+
+  expect seen == [
+    (0, 1, true),
+    (1, 1, false),
+    (2, 0, true),
+    (6, 0, true),
+    (6, 1, true),
+    (7, 1, false),
+    (10, 0, true),
+  ]
+}
+
+test "with no tasks, nothing is ever due" {
+  var timers = Timers.new([])
+  expect timers.quiet_until(9) == 9 and timers.take_due(9) is none
+}
