@@ -2,3 +2,89 @@
 // slack for a deciding third run after a transient fault.
 
 pub module
+
+import ./board { Board }
+import ./src/admission
+import ./src/critical { Critical }
+import ./src/ready { ReadySet }
+import ./src/report as reports
+import ./src/task as tasks
+import ./src/time
+import ./src/timers { Timers }
+
+pub type Ticks = time.Ticks
+pub type Span = time.Span
+pub type Timing = tasks.Timing
+pub type CriticalTask = tasks.CriticalTask
+pub type Plan = admission.Plan
+pub type Refusal = admission.Refusal
+pub type Report = reports.Report
+
+// Shares one simulated processor among the tasks, by fixed priorities with preemption.
+pub type Kernel {
+  // The first tick that hasn't been run.
+  pub readonly now: Ticks = 0,
+  pub readonly report: Report = Report {},
+  // The most urgent task comes first.
+  critical: List<Critical>,
+  ready_critical: ReadySet,
+  timers: Timers,
+}
+
+pub fn Kernel.new(plan: Plan) -> Kernel {
+  Kernel {
+    critical: plan.ranking.map(position => Critical.new(position, plan.tasks[position])),
+    ready_critical: ReadySet.new(plan.tasks.size),
+    timers: Timers.new(plan.ranking.map(position => plan.tasks[position].timing)),
+  }
+}
+
+// Runs the ticks from `now` up to `end`, which isn't included. It jumps from one event to the next,
+// so the length of a tick doesn't affect its speed.
+pub fn Kernel.run_until(edit self, end: Ticks) uses Board {
+  require end >= @now
+
+  while @now < end {
+    while @timers.take_due(@now) is some(alarm) { @wake_critical(alarm.slot, alarm.is_release) }
+
+    quiet = Ticks(@timers.quiet_until(end) - @now)
+    if @ready_critical.first() is some(rank) { @run_critical(rank, quiet) } else { @idle(quiet) }
+  }
+}
+
+// A job that's still open at its task's alarm has reached its deadline.
+fn Kernel.wake_critical(edit self, rank: Size, is_release: Bool) {
+  edit task = @critical[rank]
+  if task.ballot.is_open {
+    task.expire(@now)
+    @ready_critical.remove(rank)
+    @report.withheld_late += 1
+  }
+
+  if is_release {
+    task.release(@now)
+    @ready_critical.add(rank)
+    @report.released += 1
+    if task.is_over_cost() { @report.over_cost += 1 }
+  }
+}
+
+fn Kernel.run_critical(edit self, rank: Size, limit: Ticks) {
+  edit task = @critical[rank]
+  ticks = Ticks(min(limit, task.ticks_left()))
+  @now += ticks
+  @report.critical_ticks += ticks
+
+  match task.advance(ticks, @now) else return {
+    :run_again => return
+    :published => @report.published += 1
+    :withheld => @report.withheld_no_match += 1
+  }
+
+  @ready_critical.remove(rank)
+}
+
+fn Kernel.idle(edit self, ticks: Ticks) {
+  @now += ticks
+  @report.idle_ticks += ticks
+}

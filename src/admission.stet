@@ -34,7 +34,7 @@ pub type Plan {
 
 // Admits all of the tasks or none, given that faults are at least `fault_spacing` ticks apart.
 // A shorter deadline gets a higher priority, and in a tie the earlier task in the list does.
-pub fn admit(tasks: [CriticalTask], fault_spacing: Span) -> Plan fails Refusal {
+pub fn Plan.admit(tasks: [CriticalTask], fault_spacing: Span) -> Plan fails Refusal {
   var ranking = List.filled_by(tasks.size, position => Size(position))
   ranking.sort_by(position => tasks[position].timing.deadline)
   ranked = ranking.map(position => tasks[position].timing)

@@ -6,36 +6,36 @@ fn task(period: Span, deadline: Span, cost: Span) -> CriticalTask {
 }
 
 test "a lone task needs room for three runs" {
-  expect admit([task(10, 9, 3)], 100).response_times == [9]
-  expect admit([task(10, 8, 3)], 100) fails :may_miss_deadline(0)
+  expect Plan.admit([task(10, 9, 3)], 100).response_times == [9]
+  expect Plan.admit([task(10, 8, 3)], 100) fails :may_miss_deadline(0)
 }
 
 test "tasks share one reserve, which is the longest run at their priority or above" {
   // The second task waits for 4 + 4 ticks of the first, and has 3 runs of 3 ticks.
   // The third adds 2 ticks of its own, and still has to allow for the second's third run.
-  plan = admit([task(10, 10, 2), task(40, 40, 3), task(80, 80, 1)], 100)
+  plan = Plan.admit([task(10, 10, 2), task(40, 40, 3), task(80, 80, 1)], 100)
   expect plan.response_times == [6, 17, 19]
 }
 
 test "a shorter deadline goes first, and a tie goes to the earlier task" {
-  plan = admit([task(50, 50, 1), task(90, 20, 1), task(50, 50, 1)], 100)
+  plan = Plan.admit([task(50, 50, 1), task(90, 20, 1), task(50, 50, 1)], 100)
   expect plan.ranking == [1, 0, 2] and plan.response_times == [5, 3, 7]
 }
 
 test "a refusal names the task by its place in the list" {
-  expect admit([task(16, 16, 3), task(10, 10, 2)], 100) fails :may_miss_deadline(0)
+  expect Plan.admit([task(16, 16, 3), task(10, 10, 2)], 100) fails :may_miss_deadline(0)
 }
 
 test "a job that two faults could reach is refused, however far off its deadline is" {
-  expect admit([task(1000, 1000, 3)], 9).response_times == [9]
-  expect admit([task(1000, 1000, 3)], 8) fails :may_meet_two_faults(0)
+  expect Plan.admit([task(1000, 1000, 3)], 9).response_times == [9]
+  expect Plan.admit([task(1000, 1000, 3)], 8) fails :may_meet_two_faults(0)
 }
 
-test "no tasks at all are admitted" { expect admit([], 1).ranking.is_empty() }
+test "no tasks at all are admitted" { expect Plan.admit([], 1).ranking.is_empty() }
 
 test "the largest times don't overflow" {
   most = 1 << 60
-  expect admit([task(most, most, most)], most) fails :may_miss_deadline(0)
-  expect admit([task(3, 3, 1), task(most, most, most)], most) fails :may_miss_deadline(1)
-  expect admit([task(most, most, most / 3)], most).response_times == [most / 3 * 3]
+  expect Plan.admit([task(most, most, most)], most) fails :may_miss_deadline(0)
+  expect Plan.admit([task(3, 3, 1), task(most, most, most)], most) fails :may_miss_deadline(1)
+  expect Plan.admit([task(most, most, most / 3)], most).response_times == [most / 3 * 3]
 }

@@ -1,5 +1,5 @@
 // Holds the outputs of a job's runs until two of them agree. Nothing else publishes or withholds.
-import ./board { Board, Job }
+import ../board { Board, Job }
 import ./time { Ticks }
 
 must only panic explicitly

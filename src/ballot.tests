@@ -1,4 +1,4 @@
-import ./board
+import ../board
 
 type Wires {}
 

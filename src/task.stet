@@ -15,4 +15,6 @@ pub data CriticalTask {
   input_size: Size,
   output_size: Size,
   compute: fn([u8], edit [u8]),
+  // How long a run really takes on a given input. Without this, each run takes its declared cost.
+  run_time: (fn([u8]) -> Span)? = none,
 }

@@ -1,5 +1,10 @@
 // What the kernel needs from the device around it.
-import ./time { Ticks }
+
+pub module
+
+import ./src/time
+
+pub type Ticks = time.Ticks
 
 // One release of a task. `task` is the task's position in its list, and `number` counts that task's
 // jobs from 1.

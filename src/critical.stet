@@ -1,0 +1,61 @@
+// Takes each job of one critical task through its runs.
+import ./ballot { Ballot, Verdict }
+import ../board { Board }
+import ./task { CriticalTask }
+import ./time { Span, Ticks }
+
+pub type Critical {
+  task: CriticalTask,
+  pub readonly ballot: Ballot,
+  // The job's saved input. Only a release writes it.
+  input: List<u8>,
+  // What the run that's under way will hand to the ballot.
+  output: List<u8>,
+  // How long one run of this job takes if nothing stops it.
+  run_time: Span = 1,
+  // How long the run that's under way has had.
+  used: Ticks = 0,
+}
+
+pub fn Critical.new(position: Size, take task: CriticalTask) -> Critical {
+  ballot = Ballot.new(position, task.output_size)
+  input = List.filled(task.input_size, u8(0))
+  output = List.filled(task.output_size, u8(0))
+  Critical { task, ballot, input, output }
+}
+
+// Saves the next job's input, and sets up its first run.
+pub fn Critical.release(edit self, now: Ticks) {
+  @ballot.open(now)
+  @input.fill(0)
+  Board.read_input(@ballot.job, edit @input)
+  @run_time = if @task.run_time is some(measure) { measure(@input) } else { @task.timing.cost }
+  @begin_run()
+}
+
+// Whether this job needs longer than its task declared.
+pub fn Critical.is_over_cost(self) -> Bool { @run_time > @task.timing.cost }
+
+// Returns how long the run has until it finishes, or until it's stopped at its declared cost.
+pub fn Critical.ticks_left(self) -> Int { min(@run_time, @task.timing.cost) - @used }
+
+// Gives the run some time. If that ends it, this returns what became of the job.
+pub fn Critical.advance(edit self, ticks: Ticks, until: Ticks) -> Verdict? {
+  require ticks <= @ticks_left()
+
+  @used += ticks
+  if @ticks_left() > 0 { return none }
+
+  verdict = if @is_over_cost() { @ballot.abstain(until) } else { @ballot.cast(until, @output) }
+  if verdict == :run_again { @begin_run() }
+  verdict
+}
+
+pub fn Critical.expire(edit self, now: Ticks) { @ballot.expire(now) }
+
+// The whole calculation is done here, and the simulated time that it takes passes afterward.
+fn Critical.begin_run(edit self) {
+  @output.fill(0)
+  @task.compute(@input, edit @output)
+  @used = 0
+}

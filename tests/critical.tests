@@ -1,0 +1,56 @@
+import rerun { Kernel, Plan }
+import rerun/board { Board, Job }
+import ./rig { Recorder, right_output, taking, task }
+
+with Board = Recorder {}
+
+test "a job runs twice on one reading of its input, and then publishes once" {
+  var kernel = Kernel.new(Plan.admit([task(10, 3)], 100))
+  kernel.run_until(5)
+  expect Board.events.is_empty()
+
+  kernel.run_until(10)
+  job = Job { task: 0, number: 1, released: 0 }
+  expect Board.events == [:published(job, 6, right_output(job))] and Board.reads == 1
+  expect kernel.report.critical_ticks == 6 and kernel.report.idle_ticks == 4
+}
+
+test "a more urgent job preempts a run, which then carries on where it was" {
+  var kernel = Kernel.new(Plan.admit([task(40, 4), task(10, 1, offset: 3)], 100))
+  kernel.run_until(20)
+  expect Board.publications() == [(1, 5), (0, 10), (1, 15)]
+}
+
+test "runs that end early give their time back" {
+  var kernel = Kernel.new(Plan.admit([taking(task(10, 3), 1)], 100))
+  kernel.run_until(20)
+  expect Board.publications() == [(0, 2), (0, 12)] and kernel.report.over_cost == 0
+}
+
+test "a job that's over its cost is stopped and withheld, and no other job pays for it" {
+  var kernel = Kernel.new(Plan.admit([taking(task(10, 2), 1000), task(20, 2)], 100))
+  kernel.run_until(10)
+  expect Board.events[0] == :withheld(Job { task: 0, number: 1, released: 0 }, 4, :no_match)
+  expect Board.publications() == [(1, 8)]
+  expect kernel.report.over_cost == 1 and kernel.report.withheld() == 1
+}
+
+test "a kernel with no tasks is idle" {
+  var kernel = Kernel.new(Plan.admit([], 1))
+  kernel.run_until(1 << 60)
+  expect kernel.now == 1 << 60 and kernel.report.idle_ticks == 1 << 60
+}
+
+test "it runs to the end of time" {
+  most = 1 << 60
+  var kernel =
+    Kernel.new(Plan.admit([task(most, most / 4, offset: most - 1), task(most / 2, 1)], most))
+  kernel.run_until(most)
+  expect Board.publications() == [(1, 2), (1, most / 2 + 2)] and kernel.report.released == 3
+}
+
+test "more tasks than fit in one word of the bitmap run in order" {
+  var kernel = Kernel.new(Plan.admit(List.filled(130, task(1000, 1)), 1000))
+  kernel.run_until(1000)
+  expect Board.publications() == List.filled_by(130, position => (Int(position), 2 * position + 2))
+}
