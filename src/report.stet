@@ -4,6 +4,8 @@ pub data Report {
   // Critical jobs that were released. Each is published, withheld or still open.
   released: Int = 0,
   published: Int = 0,
+  // Published jobs that a third run decided.
+  corrections: Int = 0,
   // Jobs that were withheld because no two of their runs matched.
   withheld_no_match: Int = 0,
   // Jobs that were withheld because their deadline came first.
@@ -11,7 +13,14 @@ pub data Report {
   // Jobs that needed longer than their declared cost.
   over_cost: Int = 0,
 
+  // Faults that have struck, and those of them that came sooner after the last than the plan
+  // allows.
+  faults: Int = 0,
+  faults_too_close: Int = 0,
+
+  // This includes third_run_ticks.
   critical_ticks: Int = 0,
+  third_run_ticks: Int = 0,
   idle_ticks: Int = 0,
 }
 
