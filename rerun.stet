@@ -7,6 +7,7 @@ import ./board { Board }
 import ./src/admission
 import ./src/critical { Critical }
 import ./src/faults { Faults }
+import ./src/optional { Optional }
 import ./src/ready { ReadySet }
 import ./src/report as reports
 import ./src/task as tasks
@@ -31,17 +32,30 @@ pub type Kernel {
   // The most urgent task comes first.
   critical: List<Critical>,
   ready_critical: ReadySet,
+  optional: List<Optional>,
+  ready_optional: ReadySet,
+  // The critical tasks have the first slots, and the optional ones follow.
   timers: Timers,
   faults: Faults = Faults.new(),
   fault_spacing: Span,
   last_fault: Ticks? = none,
+  // The critical work that would be waiting now if there had been no faults. A third run also
+  // delays other critical jobs, so the ticks that it takes from optional work may come long after
+  // it.
+  fault_free_backlog: Int = 0,
 }
 
-pub fn Kernel.new(plan: Plan) -> Kernel {
+// Optional tasks need no admission. They share what time is left, and an earlier one goes first.
+pub fn Kernel.new(plan: Plan, optional: [Timing] = []) -> Kernel {
   Kernel {
     critical: plan.ranking.map(position => Critical.new(position, plan.tasks[position])),
     ready_critical: ReadySet.new(plan.tasks.size),
-    timers: Timers.new(plan.ranking.map(position => plan.tasks[position].timing)),
+    optional: List.filled_by(
+      optional.size,
+      position => Optional.new(position, optional[position].cost),
+    ),
+    ready_optional: ReadySet.new(optional.size),
+    timers: Timers.new(plan.ranking.map(position => plan.tasks[position].timing) + optional),
     fault_spacing: plan.fault_spacing,
   }
 }
@@ -60,11 +74,29 @@ pub fn Kernel.run_until(edit self, end: Ticks) uses Board {
   require end >= @now
 
   while @now < end {
-    while @timers.take_due(@now) is some(alarm) { @wake_critical(alarm.slot, alarm.is_release) }
+    while @timers.take_due(@now) is some(alarm) {
+      if alarm.slot < @critical.size {
+        @wake_critical(alarm.slot, alarm.is_release)
+      } else {
+        @wake_optional(alarm.slot - @critical.size, alarm.is_release)
+      }
+    }
+
     while @faults.take_due(@now) is some(damage) { @strike(damage) }
 
-    quiet = Ticks(@timers.quiet_until(@faults.quiet_until(end)) - @now)
-    if @ready_critical.first() is some(rank) { @run_critical(rank, quiet) } else { @idle(quiet) }
+    @dispatch(Span(@timers.quiet_until(@faults.quiet_until(end)) - @now))
+  }
+}
+
+// Gives the processor to the most urgent job, for up to `limit` ticks.
+fn Kernel.dispatch(edit self, limit: Span) {
+  if @ready_critical.first() is some(rank) {
+    @run_critical(rank, limit)
+  } else if @ready_optional.first() is some(rank) {
+    @run_optional(rank, limit)
+  } else {
+    @pass_time(limit)
+    @report.idle_ticks += limit
   }
 }
 
@@ -80,8 +112,23 @@ fn Kernel.wake_critical(edit self, rank: Size, is_release: Bool) {
   if is_release {
     task.release(@now)
     @ready_critical.add(rank)
+    @fault_free_backlog += task.fault_free_ticks()
     @report.released += 1
     if task.is_over_cost() { @report.over_cost += 1 }
+  }
+}
+
+fn Kernel.wake_optional(edit self, rank: Size, is_release: Bool) {
+  edit task = @optional[rank]
+  if task.is_open() {
+    task.expire(@now)
+    @ready_optional.remove(rank)
+    @report.optional_dropped += 1
+  }
+
+  if is_release {
+    task.release(@now)
+    @ready_optional.add(rank)
   }
 }
 
@@ -92,11 +139,16 @@ fn Kernel.strike(edit self, damage: Damage) {
   if @ready_critical.first() is some(rank) { @critical[rank].suffer(damage) }
 }
 
-fn Kernel.run_critical(edit self, rank: Size, limit: Ticks) {
-  edit task = @critical[rank]
-  ticks = Ticks(min(limit, task.ticks_left()))
-  @now += ticks
+fn Kernel.run_critical(edit self, rank: Size, limit: Span) {
+  ticks = Span(min(limit, @critical[rank].ticks_left()))
+  if ticks > @fault_free_backlog and @ready_optional.first() is not none {
+    @report.displaced_ticks += ticks - @fault_free_backlog
+  }
+
+  @pass_time(ticks)
   @report.critical_ticks += ticks
+
+  edit task = @critical[rank]
   is_third_run = task.is_in_third_run()
   if is_third_run { @report.third_run_ticks += ticks }
 
@@ -112,7 +164,20 @@ fn Kernel.run_critical(edit self, rank: Size, limit: Ticks) {
   @ready_critical.remove(rank)
 }
 
-fn Kernel.idle(edit self, ticks: Ticks) {
+fn Kernel.run_optional(edit self, rank: Size, limit: Span) {
+  ticks = Span(min(limit, @optional[rank].ticks_left))
+  @pass_time(ticks)
+  @report.optional_ticks += ticks
+
+  edit task = @optional[rank]
+  task.advance(ticks, @now)
+  if not task.is_open() {
+    @ready_optional.remove(rank)
+    @report.optional_finished += 1
+  }
+}
+
+fn Kernel.pass_time(edit self, ticks: Span) {
   @now += ticks
-  @report.idle_ticks += ticks
+  @fault_free_backlog = max(@fault_free_backlog - ticks, 0)
 }

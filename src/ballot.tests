@@ -6,6 +6,7 @@ Wires is Board {
   fn read_input(self, _job: Job, edit _input: [u8]) {}
   fn publish(self, _job: Job, _now: Ticks, _output: [u8]) {}
   fn withhold(self, _job: Job, _now: Ticks, _reason: board.Withheld) {}
+  fn end_optional(self, _job: Job, _now: Ticks, _end: board.OptionalEnd) {}
 }
 
 with Board = Wires {}

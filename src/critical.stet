@@ -38,6 +38,9 @@ pub fn Critical.release(edit self, now: Ticks) {
 // Whether this job needs longer than its task declared.
 pub fn Critical.is_over_cost(self) -> Bool { @run_time > @task.timing.cost }
 
+// How long this job would hold the processor if no fault hit it.
+pub fn Critical.fault_free_ticks(self) -> Int { 2 * min(@run_time, @task.timing.cost) }
+
 // Returns how long the run has until it finishes, or until it's stopped at its declared cost.
 pub fn Critical.ticks_left(self) -> Int {
   (if @will_finish() { @run_time } else { @task.timing.cost }) - @used

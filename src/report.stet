@@ -18,10 +18,17 @@ pub data Report {
   faults: Int = 0,
   faults_too_close: Int = 0,
 
-  // This includes third_run_ticks.
+  optional_finished: Int = 0,
+  optional_dropped: Int = 0,
+
+  // Each tick is critical, optional or idle. The critical ones include those of third runs.
   critical_ticks: Int = 0,
   third_run_ticks: Int = 0,
+  optional_ticks: Int = 0,
   idle_ticks: Int = 0,
+
+  // Ticks in which optional work was waiting, and critical work ran only because of faults.
+  displaced_ticks: Int = 0,
 }
 
 pub fn Report.withheld(self) -> Int { @withheld_no_match + @withheld_late }

@@ -1,9 +1,12 @@
 // A board that records what it's told, and tasks to run on it.
 import rerun { CriticalTask, Span, Ticks, Timing }
-import rerun/board { Board, Job, Withheld }
+import rerun/board { Board, Job, OptionalEnd, Withheld }
 
 // Each case holds the job and the time.
-pub type Event = published(Job, Int, List<u8>) | withheld(Job, Int, Withheld)
+pub type Event =
+  | published(Job, Int, List<u8>)
+  | withheld(Job, Int, Withheld)
+  | optional(Job, Int, OptionalEnd)
 
 pub data Recorder { events: List<Event> = [], reads: Int = 0 }
 
@@ -19,6 +22,10 @@ pub Recorder is Board {
 
   fn withhold(edit self, job: Job, now: Ticks, reason: Withheld) {
     @events.push(:withheld(job, now, reason))
+  }
+
+  fn end_optional(edit self, job: Job, now: Ticks, end: OptionalEnd) {
+    @events.push(:optional(job, now, end))
   }
 }
 
