@@ -1,0 +1,94 @@
+// Draws scenarios from a seed, and runs them on the real kernel.
+import random { Rng }
+import rerun { Damage, Fault, Kernel, Plan, Span, Timing }
+import rerun/board { Board }
+import ./model { Outcome, Scenario, Work }
+import ./rig { Recorder, taking, task_of }
+
+pub fn plan_of(critical: [Work], fault_spacing: Span) -> Plan {
+  Plan.admit(critical.map(work => taking(task_of(work.timing), work.run_time)), fault_spacing)
+}
+
+// Runs the kernel `stride` ticks at a time.
+pub fn observe(scenario: Scenario, stride: Span = 1000) -> Outcome {
+  var kernel = Kernel.new(plan_of(scenario.critical, scenario.fault_spacing), scenario.optional)
+  var recorder = Recorder {}
+  for fault in scenario.faults { kernel.inject(fault) }
+  with Board = edit recorder {
+    while kernel.now < scenario.end { kernel.run_until(min(kernel.now + stride, scenario.end)) }
+  }
+
+  Outcome { events: recorder.events, report: kernel.report }
+}
+
+pub fn draw_timing(edit rng: Rng) -> Timing {
+  period = rng.between(3, 60)
+  deadline = if rng.chance(0.5) { period } else { rng.between(1, period) }
+  Timing { period, deadline, cost: rng.between(1, 5), offset: rng.below(2) * rng.below(period) }
+}
+
+// Few different bits, so that two faults often do the same damage.
+fn draw_damage(edit rng: Rng) -> Damage {
+  if rng.chance(0.3) { :hang } else { :flip(rng.below(4) * 7) }
+}
+
+// Costs and fault spacing are as declared, with little to spare: it keeps every task that can be
+// admitted, and most faults come as soon as they may.
+pub fn as_declared(edit rng: Rng) -> Scenario {
+  var scenario = Scenario { critical: [], fault_spacing: rng.between(3, 70), end: 300 }
+  for _ in 0..12 {
+    timing = draw_timing(edit rng)
+    work = Work {
+      timing,
+      run_time: if rng.chance(0.7) { timing.cost } else { rng.between(1, timing.cost) },
+    }
+
+    _ = plan_of(scenario.critical + [work], scenario.fault_spacing) catch _ { continue }
+    scenario.critical.push(work)
+  }
+
+  for _ in 0..rng.below(4) { scenario.optional.push(draw_timing(edit rng)) }
+
+  var at = rng.below(scenario.fault_spacing)
+  while at < scenario.end {
+    scenario.faults.push(Fault { at, damage: draw_damage(edit rng) })
+    at += scenario.fault_spacing + if rng.chance(0.7) { 0 } else { rng.below(9) }
+  }
+
+  scenario
+}
+
+// Faults come at any time, and some jobs are over their cost.
+pub fn stormy(edit rng: Rng) -> Scenario {
+  var scenario = as_declared(edit rng)
+  for edit work in scenario.critical {
+    if rng.chance(0.1) { work.run_time = work.timing.cost + rng.between(1, 3) }
+  }
+
+  for _ in 0..rng.below(120) {
+    scenario.faults.push(Fault { at: rng.below(scenario.end + 9), damage: draw_damage(edit rng) })
+  }
+
+  scenario
+}
+
+test "the kernel does just what the model does, however its time is cut up" (seed: u64) {
+  var rng = random.new(seed)
+  for scenario in [as_declared(edit rng), stormy(edit rng)] {
+    expected = model.predict(scenario)
+    for stride in [1000, rng.between(1, 20)] {
+      seen = observe(scenario, stride)
+      expect seen.events == expected.events
+      expect seen.report == expected.report
+    }
+  }
+}
+
+test "the storms reach every kind of ending" {
+  var rng = random.new(1), reports = List<rerun.Report>()
+  for _ in 0..50 { reports.push(observe(stormy(edit rng)).report) }
+  expect reports.any(report => report.corrections > 0 and report.displaced_ticks > 0)
+  expect reports.any(report => report.withheld_late > 0 and report.withheld_no_match > 0)
+  expect reports.any(report => report.optional_finished > 0 and report.optional_dropped > 0)
+  expect reports.any(report => report.over_cost > 0)
+}
