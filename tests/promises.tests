@@ -1,0 +1,133 @@
+// What the package promises, judged by what reaches the board.
+import random
+import rerun { Fault, Span, Timing }
+import ./model { Outcome, Scenario, Work, predict }
+import ./rig { Event, right_output }
+import ./scenarios { as_declared, draw_timing, observe, plan_of, stormy }
+
+fn expect_every_job_right_and_on_time(scenario: Scenario) {
+  plan = plan_of(scenario.critical, scenario.fault_spacing)
+  var published = List.filled(scenario.critical.size, 0)
+  for event in observe(scenario).events {
+    expect event is not :withheld(_, _, _)
+    :published(job, now, output) = event else continue
+    published[job.task] += 1
+    expect job.number == published[job.task] and output == right_output(job)
+    expect now - job.released <= plan.response_times[job.task]
+  }
+
+  for task, work in scenario.critical {
+    Timing { period, deadline, offset, .. } = work.timing
+    expect plan.response_times[task] <= deadline
+    expect offset + published[task] * period + deadline > scenario.end
+  }
+}
+
+test "admitted jobs publish the right output on time, while all is as declared" (seed: u64) {
+  var rng = random.new(seed)
+  for _ in 0..10 { expect_every_job_right_and_on_time(as_declared(edit rng)) }
+}
+
+fn full_cost(timing: Timing) -> Work { Work { timing, run_time: timing.cost } }
+
+test "every small pair of tasks survives the closest faults that it's admitted for" {
+  urgent = Timing { period: each(3..=8), deadline: 3, cost: 1, offset: each(0..3) }
+  period = each(9..=16)
+  tasks = [full_cost(urgent), full_cost(Timing { period, deadline: period, cost: each(1..=3) })]
+  loose = plan_of(tasks, 1000) catch _ { return }
+  fault_spacing = loose.response_times[1]
+  expect plan_of(tasks, fault_spacing - 1) fails :may_meet_two_faults(1)
+
+  for first in 0..fault_spacing {
+    faults = List.filled_by(30, i => Fault { at: first + i * fault_spacing, damage: :flip(0) })
+    expect_every_job_right_and_on_time(Scenario {
+      critical: tasks,
+      fault_spacing,
+      faults,
+      end: 130,
+    })
+  }
+}
+
+// Returns the longest that each task's first job takes in the model, with one fault at the worst
+// time. A job that misses its deadline counts as taking a tick more than that.
+fn slowest_responses(critical: [Work]) -> List<Int> {
+  var slowest = List.filled(critical.size, 0)
+  for at in 0..60 {
+    faults = [Fault { at, damage: :hang }]
+    for event in predict(Scenario { critical, fault_spacing: 1000, faults, end: 61 }).events {
+      match event {
+        :published(job, now, _) if job.number == 1 =>
+          slowest[job.task] = max(slowest[job.task], now)
+        :withheld(job, now, _) if job.number == 1 => slowest[job.task] = now + 1
+        else => {}
+      }
+    }
+  }
+
+  slowest
+}
+
+test "admission is exact: one fault reaches each response time, or the refused deadline" (
+  seed: u64,
+) {
+  var rng = random.new(seed), critical = List<Work>()
+  for _ in 0..rng.between(1, 4) {
+    critical.push(full_cost(Timing { ..draw_timing(edit rng), offset: 0 }))
+  }
+
+  slowest = slowest_responses(critical)
+  plan = plan_of(critical, 1000) catch :may_miss_deadline(task) {
+    expect slowest[task] > critical[task].timing.deadline
+    return
+  }
+
+  expect plan.response_times.map(time => Int(time)) == slowest
+}
+
+fn critical_events(outcome: Outcome) -> List<Event> {
+  outcome.events.filter(event => event is not :optional(_, _, _))
+}
+
+test "optional work changes nothing for critical jobs, and fills all other time" (seed: u64) {
+  var rng = random.new(seed)
+  scenario = stormy(edit rng)
+  alone = observe(Scenario { ..scenario, optional: [] })
+  expect critical_events(observe(scenario)) == alone.events
+
+  greedy = Timing { period: 7, deadline: 7, cost: 8 }
+  crowded = observe(Scenario { ..scenario, optional: scenario.optional + [greedy] })
+  expect critical_events(crowded) == alone.events
+  expect crowded.report.optional_ticks == alone.report.idle_ticks
+}
+
+test "all the optional time that faults cost is reported as displaced" (seed: u64) {
+  var rng = random.new(seed), scenario = as_declared(edit rng)
+  is_always_waiting = each(false, true)
+  if is_always_waiting {
+    scenario.optional.push(Timing { period: 7, deadline: 7, cost: 8 })
+  }
+
+  calm = observe(Scenario { ..scenario, faults: [] }).report
+  faulty = observe(scenario).report
+  lost = calm.optional_ticks - faulty.optional_ticks
+  expect calm.displaced_ticks == 0 and lost <= faulty.displaced_ticks
+  if is_always_waiting { expect lost == faulty.displaced_ticks }
+}
+
+test "in any storm, each job ends exactly once, by its deadline" (seed: u64) {
+  var rng = random.new(seed)
+  scenario = stormy(edit rng)
+  var ended = List.filled(scenario.critical.size, 0)
+  for event in observe(scenario).events {
+    (:published(job, now, _) | :withheld(job, now, _)) = event else continue
+    ended[job.task] += 1
+    expect job.number == ended[job.task]
+    expect now <= job.released + scenario.critical[job.task].timing.deadline
+  }
+
+  for task, work in scenario.critical {
+    Timing { period, deadline, offset, .. } = work.timing
+    expect offset + ended[task] * period + deadline >= scenario.end
+  }
+}
