@@ -32,3 +32,17 @@ pub data Report {
 }
 
 pub fn Report.withheld(self) -> Int { @withheld_no_match + @withheld_late }
+
+Report is Shown {
+  fn text(self) -> Text {
+    """
+      critical jobs  {@released} released, {@published} published, {@over_cost} over cost
+      faults         {@faults}, of which {@faults_too_close} came too close
+      corrections    {@corrections}
+      withheld       {@withheld_no_match} with no match, {@withheld_late} late
+      optional jobs  {@optional_finished} finished, {@optional_dropped} dropped
+      ticks          {@critical_ticks} critical, {@optional_ticks} optional, {@idle_ticks} idle
+      displaced      {@displaced_ticks} ticks of optional work, by {@third_run_ticks} of third runs
+      """
+  }
+}
