@@ -31,10 +31,26 @@ pub type Plan {
   // For each task, the longest time from a job's release to its output, with a fault.
   pub readonly response_times: List<Span>,
 }
+  // Every task has exactly one rank.
+  claim @ranking.size == @tasks.size and @response_times.size == @tasks.size
+  claim every position in @ranking { position < @tasks.size }
+  claim every position in 0..@tasks.size { @ranking.has(position) }
+
+  // Each task's response time has room for it and the tasks above it, and for a third run.
+  claim every rank, position in @ranking {
+    window = @response_times[position]
+    window <= @tasks[position].timing.deadline
+      and window <= @fault_spacing
+      and has_room(@ranking.map(each => @tasks[each].timing)[..rank + 1], window)
+  }
 
 // Admits all of the tasks or none, given that faults are at least `fault_spacing` ticks apart.
 // A shorter deadline gets a higher priority, and in a tie the earlier task in the list does.
 pub fn Plan.admit(tasks: [CriticalTask], fault_spacing: Span) -> Plan fails Refusal {
+  claim if succeeds {
+    identical(result.tasks[..], tasks) and result.fault_spacing == fault_spacing
+  }
+
   var ranking = List.filled_by(tasks.size, position => Size(position))
   ranking.sort_by(position => tasks[position].timing.deadline)
   ranked = ranking.map(position => tasks[position].timing)
@@ -53,23 +69,56 @@ pub fn Plan.admit(tasks: [CriticalTask], fault_spacing: Span) -> Plan fails Refu
 // Returns the shortest window, of `at_least` ticks or more, that has room for these tasks. Returns
 // none if that would pass the last one's deadline.
 fn response_time(level: [Timing], at_least: Span) -> Span? {
-  require level.size > 0
+  require level.size > 0, at_least <= level[level.size - 1].deadline
+  spec limit = level[level.size - 1].deadline
+
+  claim if result is some(window) { window <= limit and has_room(level, window) }
+  claim every shorter: Span {
+    if at_least <= shorter < (result else limit + 1) { not has_room(level, shorter) }
+  }
 
   deadline = level[level.size - 1].deadline
-  var reserve: Span = 1
-  for timing in level { reserve = max(reserve, timing.cost) }
-
+  reserve = longest_run(level)
   var window = at_least
   loop {
+    invariant at_least <= window <= deadline
+    invariant every shorter: Span {
+      if at_least <= shorter < window { not has_room(level, shorter) }
+    }
+
+    decreases deadline - window
+
+    prove every longer: Span {
+      if longer >= window { two_runs(level, window) <= two_runs(level, longer) }
+    } by {
+      longer_windows_hold_more(level, window, longer)
+    }
+
     needed = try demand(level, window, reserve, deadline)
     if needed <= window { return window }
     window = needed
   }
 }
 
+fn longest_run(level: [Timing]) -> Span {
+  require level.size > 0
+  claim every timing in level { timing.cost <= result }
+  claim any timing in level { timing.cost == result }
+
+  level.max_by(timing => timing.cost)?.cost else panic("a level has at least one task")
+}
+
 // Returns the time for two runs of each job that's released in the window, plus the reserve for a
 // third run. Returns none if that's over the limit.
 fn demand(level: [Timing], window: Span, reserve: Span, limit: Span) -> Span? {
+  require level.size > 0
+
+  claim if result is some(total) {
+    total == reserve + two_runs(level, window) and total <= limit
+  }
+
+  claim (result is none) == (reserve + two_runs(level, window) > limit)
+
   var total = i128(reserve)
   for timing in level {
     total += i128(window.ceil_div(timing.period)) * 2 * timing.cost
@@ -77,4 +126,18 @@ fn demand(level: [Timing], window: Span, reserve: Span, limit: Span) -> Span? {
   }
 
   Span(total)
+}
+
+spec fn two_runs(level: [Timing], window: Span) -> Int {
+  level.sum(timing => window.ceil_div(timing.period) * 2 * timing.cost)
+}
+
+// Whether the window fits two runs of every job that can be released in it, and a third run of any
+// one.
+spec fn has_room(level: [Timing], window: Span) -> Bool {
+  every unlucky in level { two_runs(level, window) + unlucky.cost <= window }
+}
+
+proof fn longer_windows_hold_more(level: [Timing], window: Span, longer: Span) {
+  claim if window <= longer { two_runs(level, window) <= two_runs(level, longer) }
 }

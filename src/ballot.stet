@@ -47,7 +47,8 @@ pub fn Ballot.open(edit self, now: Ticks) {
   // What an earlier job left in the buffers has no vote.
   claim every bytes: [u8] { not @holds(bytes) }
 
-  @job = Job { task: @job.task, number: @job.number + 1, released: now }
+  number = @job.number.checked_add(1) else panic("a task releases at most one job in each tick")
+  @job = Job { task: @job.task, number, released: now }
   @is_open = true
   @runs = 0
   @held_count = 0
