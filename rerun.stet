@@ -5,6 +5,7 @@ pub module
 
 import ./board { Board }
 import ./src/admission
+import ./src/ballot { Ballot }
 import ./src/critical { Critical }
 import ./src/faults { Faults }
 import ./src/optional { Optional }
@@ -44,6 +45,14 @@ pub type Kernel {
   // it.
   fault_free_backlog: Int = 0,
 }
+  // A task is marked as ready exactly while it has an open job.
+  claim every rank: Size {
+    @ready_critical.has(rank) == (rank < @critical.size and @critical[rank].ballot.is_open)
+  }
+
+  claim every rank: Size {
+    @ready_optional.has(rank) == (rank < @optional.size and @optional[rank].is_open())
+  }
 
 // Optional tasks need no admission. They share what time is left, and an earlier one goes first.
 pub fn Kernel.new(plan: Plan, optional: [Timing] = []) -> Kernel {
@@ -72,6 +81,10 @@ pub fn Kernel.inject(edit self, fault: Fault) {
 // so the length of a tick doesn't affect its speed.
 pub fn Kernel.run_until(edit self, end: Ticks) uses Board {
   require end >= @now
+  claim @now == end
+  claim never uses Board.publish except [Ballot.cast]
+  claim never uses Board.read_input except [Critical.release]
+  claim never uses Optional.advance except [Kernel.dispatch]
 
   while @now < end {
     while @timers.take_due(@now) is some(alarm) {
@@ -90,6 +103,18 @@ pub fn Kernel.run_until(edit self, end: Ticks) uses Board {
 
 // Gives the processor to the most urgent job, for up to `limit` ticks.
 fn Kernel.dispatch(edit self, limit: Span) {
+  claim old @now < @now <= old @now + limit
+
+  // While a critical job is open, for any of its runs, no time goes to anything else.
+  claim if any task in old @critical { task.ballot.is_open } {
+    @report.critical_ticks - old @report.critical_ticks == @now - old @now
+      and identical(@optional, old @optional)
+  } else if any task in old @optional { task.is_open() } {
+    @report.optional_ticks - old @report.optional_ticks == @now - old @now
+  } else {
+    @report.idle_ticks - old @report.idle_ticks == @now - old @now
+  }
+
   if @ready_critical.first() is some(rank) {
     @run_critical(rank, limit)
   } else if @ready_optional.first() is some(rank) {

@@ -51,6 +51,8 @@ pub fn Critical.is_in_third_run(self) -> Bool { @ballot.runs == 2 }
 // Spoils the run that's under way. The kernel only finds out as it would on real hardware, when the
 // outputs differ or the run's time is up.
 pub fn Critical.suffer(edit self, damage: Damage) {
+  claim @input == old @input
+
   match damage {
     :flip(bit) => if @output.size > 0 { @output[bit / 8 % @output.size] ^= u8(1) << (bit % 8) }
     :hang => @is_hung = true
@@ -60,6 +62,7 @@ pub fn Critical.suffer(edit self, damage: Damage) {
 // Gives the run some time. If that ends it, this returns what became of the job.
 pub fn Critical.advance(edit self, ticks: Ticks, until: Ticks) -> Verdict? {
   require ticks <= @ticks_left()
+  claim @input == old @input
 
   @used += ticks
   if @ticks_left() > 0 { return none }
