@@ -82,6 +82,8 @@ fn response_time(level: [Timing], at_least: Span) -> Span? {
   var window = at_least
   loop {
     invariant at_least <= window <= deadline
+
+    // A longer window never holds less work, so jumping to `needed` skips none that has room.
     invariant every shorter: Span {
       if at_least <= shorter < window { not has_room(level, shorter) }
     }
