@@ -1,5 +1,5 @@
-import rerun { Kernel, Plan }
-import rerun/board { Board, Job }
+import rerun { Kernel, Plan, Ticks }
+import rerun/board { Board, Job, OptionalEnd, Withheld }
 import ./rig { Recorder, right_output, taking, task }
 
 with Board = Recorder {}
@@ -53,4 +53,23 @@ test "more tasks than fit in one word of the bitmap run in order" {
   var kernel = Kernel.new(Plan.admit(List.filled(130, task(1000, 1)), 1000))
   kernel.run_until(1000)
   expect Board.publications() == List.filled_by(130, position => (Int(position), 2 * position + 2))
+}
+
+// This board fills in only the first job's input.
+type Forgetful {}
+
+Forgetful is Board {
+  fn read_input(self, job: Job, edit input: [u8]) {
+    if job.number == 1 { input.fill(9) }
+  }
+
+  fn publish(self, _job: Job, _now: Ticks, _output: [u8]) {}
+  fn withhold(self, _job: Job, _now: Ticks, _reason: Withheld) {}
+  fn end_optional(self, _job: Job, _now: Ticks, _end: OptionalEnd) {}
+}
+
+test "nothing of one job's input is left for the next" with Board = Forgetful {} {
+  var kernel = Kernel.new(Plan.admit([task(10, 3)], 100))
+  kernel.run_until(20)
+  expect Board.publish.calls.map(call => call.args.output) == [[9, 246], [0, 255]]
 }
