@@ -20,3 +20,18 @@
 5. Optional work never delays a deciding run, or any other critical run.
 6. Time that critical work doesn't need goes to optional work.
 7. No critical job is lost silently: one that doesn't publish is reported as withheld.
+
+## Other rules
+- Tasks are periodic, and are admitted all together before the kernel starts.
+- Of two critical tasks with the same deadline, the earlier in the list goes first. Optional tasks
+  go in the order of their list.
+- A task's cost includes comparing its outputs. Switching tasks takes no time.
+- A run that reaches its declared cost without finishing is stopped, and has no vote. After two
+  stopped runs, the job is withheld without a third.
+- A job may finish exactly at its deadline. One that hasn't is withheld, or dropped if it's
+  optional, as that tick begins, so `run_until` has to go past the deadline to report it.
+- A job's input and output have the sizes that its task declared, and start as zeros.
+- A fault that lands on optional work or on an idle processor is counted, and does nothing else.
+- `:flip` counts bits from the lowest of the first byte, and wraps around the output.
+- Admission isn't a real-time step. It takes a quarter of a second for 10,000 tasks, but can take far
+  longer if the processor is all but full and the periods differ by a factor of billions.

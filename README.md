@@ -1,4 +1,103 @@
 # rerun
 
-A real-time kernel that runs each critical job twice, compares the outputs, and keeps enough slack
-for a deciding third run after a transient fault.
+A real-time kernel for one simulated processor, on which a passing fault can spoil a calculation. It
+runs each critical job twice from the same saved input, and holds the output until two runs agree.
+If they don't, a third run decides. Admission reserves the time for that run, and optional work uses
+it otherwise. You inject faults, and it reports corrections, withheld outputs and displaced work.
+
+## Using it
+Add the package with `stet add PATH/TO/rerun drone/rerun`. Then:
+
+```stet
+import drone/rerun { CriticalTask, Fault, Kernel, Plan, Ticks, Timing }
+import drone/rerun/board { Board, Job, OptionalEnd, Withheld }
+
+fn double(input: [u8], edit output: [u8]) { output.store_le16(0, 2 * u16(input[0])) }
+
+type Drone {}
+
+Drone is Board {
+  fn read_input(self, _job: Job, edit input: [u8]) { input[0] = 21 }
+
+  fn publish(self, job: Job, now: Ticks, output: [u8]) {
+    Console.print("job {job.number} gives {output.load_le16(0)} at tick {now}")
+  }
+
+  fn withhold(self, job: Job, _now: Ticks, reason: Withheld) {
+    Console.print("job {job.number} is withheld: {reason}")
+  }
+
+  fn end_optional(self, _job: Job, _now: Ticks, _end: OptionalEnd) {}
+}
+
+fn main() {
+  timing = Timing { period: 10, deadline: 10, cost: 3 }
+  steering = CriticalTask { timing, input_size: 1, output_size: 2, compute: double }
+  plan = Plan.admit([steering], fault_spacing: 50)
+
+  camera = Timing { period: 10, deadline: 10, cost: 4 }
+  var kernel = Kernel.new(plan, optional: [camera])
+  kernel.inject(Fault { at: 11, damage: :flip(5) })
+  with Board = Drone {} { kernel.run_until(30) }
+  Console.print("{kernel.report}")
+}
+```
+```text
+job 1 gives 42 at tick 6
+job 2 gives 42 at tick 19
+job 3 gives 42 at tick 26
+critical jobs  3 released, 3 published, 0 over cost
+faults         1, of which 0 came too close
+corrections    1
+withheld       0 with no match, 0 late
+optional jobs  2 finished, 1 dropped
+ticks          21 critical, 9 optional, 0 idle
+displaced      3 ticks of optional work, by 3 of third runs
+```
+
+| Name | What it is |
+|-|-|
+| `Timing` | A task's `period`, its `deadline` (at most the period), the `cost` of one run, and the `offset` of its first job. All are in ticks, whose length is up to you |
+| `CriticalTask` | A Timing, the sizes of its buffers and a `compute` function. `run_time` can say how long a run really takes on a given input |
+| `Plan.admit` | Gives each task's worst `response_times`, or fails with `:may_miss_deadline(task)` or `:may_meet_two_faults(task)` |
+| `kernel.inject` | Schedules a fault. `:flip(bit)` spoils a run's output, and `:hang` keeps the run from finishing |
+| `kernel.run_until` | Runs the ticks before the one given. Call it as often as you like |
+| `Board` | The port that you provide, for sensors and motors. A job's `task` is a position in the list that you passed |
+
+The demo flies a drone with no faults, with faults as declared, and in a storm:
+
+    stet build demo/main.stet -o tmp/demo && tmp/demo
+
+## How it schedules
+Priorities are fixed, and a shorter deadline preempts a longer one. All optional work ranks below
+all critical work. A task is admitted if some window, no longer than its deadline or the fault
+spacing, has room for two runs of every job at its priority or above, plus one more of the longest
+of those runs. So the tasks share one reserve, and no job can meet two faults.
+
+If faults come closer than declared, jobs may be withheld, and the report counts those faults. Two
+that do the very same damage to two runs of one job make a wrong output agree with itself, which no
+vote can notice. The demo's storm shows that.
+
+The kernel makes its buffers once, and skips from event to event. With 16-byte buffers, a job and
+its runs take about 50 ns among 64 tasks, and 125 ns among 10,000 (test/long_flight.stet).
+
+## What's proved
+- A ballot, which holds a job's outputs, publishes exactly when a run's output matches an earlier
+  one of the same job, byte for byte. It then closes, and opens again only for a later job. Nothing
+  else in the kernel publishes. That it's closed to further runs is checked on every call.
+- Neither a fault nor a rerun changes a job's saved input.
+- While any critical job is open, for any of its runs, no time goes to optional work or to idling.
+  Otherwise the processor idles only if no optional job is waiting.
+- Every admitted task has a window with the room that's described above.
+
+## What's only tested
+- That this room is enough: admitted jobs publish the right output by their deadlines, while costs
+  and fault spacing stay as declared. It's tried on random and on small, tightly packed task sets.
+- That admission is exact. One fault can reach each response time, and can make a task that's
+  refused for its deadline miss it.
+- That the ballot is handed what each run computed, that jobs are released on time and run in order
+  of priority, and that each one ends in just one output or withholding.
+- Every number in the report. The whole kernel is compared with a tick-by-tick model, in tests/.
+
+A deadline beyond its period, a time beyond 2^60, a fault in the past, or running backward is the
+caller's mistake, and panics.
