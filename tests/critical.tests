@@ -1,4 +1,4 @@
-import rerun { Kernel, Plan, Ticks }
+import rerun { CriticalTask, Kernel, Plan, Ticks }
 import rerun/board { Board, Job, OptionalEnd, Withheld }
 import ./rig { Recorder, right_output, taking, task }
 
@@ -11,7 +11,7 @@ test "a job runs twice on one reading of its input, and then publishes once" {
 
   kernel.run_until(10)
   job = Job { task: 0, number: 1, released: 0 }
-  expect Board.events == [:published(job, 6, right_output(job))] and Board.reads == 1
+  expect Board.events == [:published(job, 6, right_output(job))] and Board.reads.size == 1
   expect kernel.report.critical_ticks == 6 and kernel.report.idle_ticks == 4
 }
 
@@ -22,17 +22,36 @@ test "a more urgent job preempts a run, which then carries on where it was" {
 }
 
 test "runs that end early give their time back" {
-  var kernel = Kernel.new(Plan.admit([taking(task(10, 3), 1)], 100))
+  var kernel = Kernel.new(Plan.admit([taking(task(10, 3), [1])], 100))
   kernel.run_until(20)
   expect Board.publications() == [(0, 2), (0, 12)] and kernel.report.over_cost == 0
 }
 
 test "a job that's over its cost is stopped and withheld, and no other job pays for it" {
-  var kernel = Kernel.new(Plan.admit([taking(task(10, 2), 1000), task(20, 2)], 100))
+  var kernel = Kernel.new(Plan.admit([taking(task(10, 2), [1000]), task(20, 2)], 100))
   kernel.run_until(10)
   expect Board.events[0] == :withheld(Job { task: 0, number: 1, released: 0 }, 4, :no_match)
   expect Board.publications() == [(1, 8)]
   expect kernel.report.over_cost == 1 and kernel.report.withheld() == 1
+}
+
+test "each job's own input decides how long it takes, and whether it's over its cost" {
+  // The inputs of jobs 1 to 4 choose 1, 4, 2 and 3 ticks.
+  var kernel = Kernel.new(Plan.admit([taking(task(10, 3), [3, 1, 4, 2])], 100))
+  kernel.run_until(40)
+  expect Board.publications() == [(0, 2), (0, 24), (0, 36)] and kernel.report.over_cost == 1
+  expect Board.events[1] == :withheld(Job { task: 0, number: 2, released: 10 }, 16, :no_match)
+}
+
+test "a job's input and output each have the size that was declared for it" {
+  input_size = each(0, 1, 5, 300)
+  output_size = each(0, 1, 5, 300)
+  var kernel =
+    Kernel.new(Plan.admit([CriticalTask { ..task(10, 3), input_size, output_size }], 100))
+  kernel.run_until(10)
+  job = Job { task: 0, number: 1, released: 0 }
+  expect Board.reads == [(job, input_size)]
+  expect Board.events == [:published(job, 6, right_output(job, input_size, output_size))]
 }
 
 test "a kernel with no tasks is idle" {

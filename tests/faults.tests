@@ -16,7 +16,8 @@ fn run_with(tasks: [CriticalTask], faults: [(Ticks, Damage)], end: Ticks) -> Ker
 test "a third run corrects a fault in any tick of the first two" {
   damage: Damage = each(:flip(0), :flip(15), :flip(1000), :hang)
   report = run_with([task(9, 3)], [(each(0..6), damage)], 9).report
-  expect Board.events == [:published(first_job, 9, right_output(first_job))] and Board.reads == 1
+  expect Board.events == [:published(first_job, 9, right_output(first_job))]
+    and Board.reads.size == 1
   expect report.corrections == 1 and report.third_run_ticks == 3
 }
 
@@ -32,7 +33,7 @@ test "a fault hits the run that has the processor, and not one that's preempted"
 }
 
 test "a run that hangs is stopped at its declared cost" {
-  _ = run_with([taking(task(20, 5), 1)], [(0, :hang)], 20)
+  _ = run_with([taking(task(20, 5), [1])], [(0, :hang)], 20)
   expect Board.publications() == [(0, 7)]
 }
 

@@ -2,9 +2,16 @@
 // runs any tasks, whether or not they would be admitted.
 import rerun { Fault, Report, Span, Ticks, Timing }
 import rerun/board { Job }
-import ./rig { Event, right_output }
+import ./rig { Event, choose_run_time, input_of, right_output }
 
-pub data Work { timing: Timing, run_time: Span }
+// Each job's input chooses one of the `run_times`.
+pub data Work { timing: Timing, run_times: List<Span>, input_size: Size = 2, output_size: Size = 2 }
+
+pub fn Work.run_time(self, job: Job) -> Span {
+  choose_run_time(input_of(job, @input_size), @run_times)
+}
+
+pub fn Work.output(self, job: Job) -> List<u8> { right_output(job, @input_size, @output_size) }
 
 pub data Scenario {
   critical: List<Work>,
@@ -14,7 +21,12 @@ pub data Scenario {
   end: Ticks,
 }
 
-pub data Outcome { events: List<Event> = [], report: Report = Report {}, busy: Set<Int> = Set() }
+pub data Outcome {
+  events: List<Event> = [],
+  reads: List<(Job, Size)> = [],
+  report: Report = Report {},
+  busy: Set<Int> = Set(),
+}
 
 // `results` has an entry for each run that has ended, which is none if the run was stopped.
 type OpenJob {
@@ -49,8 +61,9 @@ fn follow(scenario: Scenario, busy_without_faults: Set<Int>) -> Outcome {
 
       if released_at(task, work.timing, now) is some(job) {
         critical[task] = OpenJob { job }
+        outcome.reads.push((job, work.input_size))
         outcome.report.released += 1
-        if work.run_time > work.timing.cost { outcome.report.over_cost += 1 }
+        if work.run_time(job) > work.timing.cost { outcome.report.over_cost += 1 }
       }
     }
 
@@ -108,16 +121,16 @@ fn tick(edit open: OpenJob, work: Work, faults: [Fault], now: Int, edit outcome:
   if open.results.size == 2 { outcome.report.third_run_ticks += 1 }
   for fault in faults.filter(fault => fault.at == now) {
     match fault.damage {
-      :flip(bit) => open.flipped.push(bit % 16)
+      :flip(bit) => if work.output_size > 0 { open.flipped.push(bit % (8 * work.output_size)) }
       :hang => open.is_hung = true
     }
   }
 
   open.used += 1
-  has_finished = open.used == work.run_time and not open.is_hung
+  has_finished = open.used == work.run_time(open.job) and not open.is_hung
   if not has_finished and open.used < work.timing.cost { return false }
 
-  var output = right_output(open.job)
+  var output = work.output(open.job)
   for bit in open.flipped { output[bit / 8] ^= u8(1) << (bit % 8) }
   if has_finished and open.results.has(output) {
     outcome.events.push(:published(open.job, now + 1, output))

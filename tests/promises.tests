@@ -2,7 +2,7 @@
 import random
 import rerun { Fault, Span, Timing }
 import ./model { Outcome, Scenario, Work, predict }
-import ./rig { Event, right_output }
+import ./rig { Event }
 import ./scenarios { as_declared, draw_timing, observe, plan_of, stormy }
 
 fn expect_every_job_right_and_on_time(scenario: Scenario) {
@@ -12,7 +12,7 @@ fn expect_every_job_right_and_on_time(scenario: Scenario) {
     expect event is not :withheld(_, _, _)
     :published(job, now, output) = event else continue
     published[job.task] += 1
-    expect job.number == published[job.task] and output == right_output(job)
+    expect job.number == published[job.task] and output == scenario.critical[job.task].output(job)
     expect now - job.released <= plan.response_times[job.task]
   }
 
@@ -28,7 +28,7 @@ test "admitted jobs publish the right output on time, while all is as declared" 
   for _ in 0..10 { expect_every_job_right_and_on_time(as_declared(edit rng)) }
 }
 
-fn full_cost(timing: Timing) -> Work { Work { timing, run_time: timing.cost } }
+fn full_cost(timing: Timing) -> Work { Work { timing, run_times: [timing.cost] } }
 
 test "every small pair of tasks survives the closest faults that it's admitted for" {
   urgent = Timing { period: each(3..=8), deadline: 3, cost: 1, offset: each(0..3) }

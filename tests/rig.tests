@@ -8,12 +8,13 @@ pub type Event =
   | withheld(Job, Int, Withheld)
   | optional(Job, Int, OptionalEnd)
 
-pub data Recorder { events: List<Event> = [], reads: Int = 0 }
+// `reads` has each job whose input was read, and the size of the buffer that came with it.
+pub data Recorder { events: List<Event> = [], reads: List<(Job, Size)> = [] }
 
 pub Recorder is Board {
   fn read_input(edit self, job: Job, edit input: [u8]) {
-    @reads += 1
-    input.copy_from(input_of(job))
+    @reads.push((job, input.size))
+    input.copy_from(input_of(job, input.size))
   }
 
   fn publish(edit self, job: Job, now: Ticks, output: [u8]) {
@@ -40,17 +41,29 @@ pub fn Recorder.publications(self) -> List<(Int, Int)> {
 }
 
 // Jobs get different inputs, so that one can't pass with another's output.
-pub fn input_of(job: Job) -> [u8; 2] { [u8.wrap(job.task), u8.wrap(job.number)] }
-
-pub fn right_output(job: Job) -> List<u8> { [u8.wrap(job.number), ~u8.wrap(job.task)] }
-
-// This adds to its output, so it goes wrong unless each run starts with zeros.
-fn calculate(input: [u8], edit output: [u8]) {
-  output[0] = output[0] +% input[1]
-  output[1] = output[1] +% ~input[0]
+pub fn input_of(job: Job, size: Size) -> List<u8> {
+  List.filled_by(size, at => u8.wrap(at / 2 + if at % 2 == 0 { job.task } else { job.number }))
 }
 
-fn always(_input: [u8], ticks: Span) -> Span { ticks }
+pub fn right_output(job: Job, input_size: Size = 2, output_size: Size = 2) -> List<u8> {
+  var output = List.filled(output_size, u8(0))
+  calculate(input_of(job, input_size), edit output)
+  output
+}
+
+// This adds to its output, so it goes wrong unless each run starts with zeros. It reads its
+// input from the end, so it also goes wrong if that has the wrong size.
+fn calculate(input: [u8], edit output: [u8]) {
+  for at in 0..output.size {
+    byte = if input.is_empty() { u8(1) } else { input[input.size - 1 - at % input.size] }
+    output[at] = output[at] +% if at % 2 == 0 { byte } else { ~byte }
+  }
+}
+
+// Lets a job's input choose how long its runs take.
+pub fn choose_run_time(input: [u8], run_times: [Span]) -> Span {
+  run_times[input.sum(byte => Int(byte)) % run_times.size]
+}
 
 pub fn task_of(timing: Timing) -> CriticalTask {
   CriticalTask { timing, input_size: 2, output_size: 2, compute: calculate }
@@ -61,7 +74,7 @@ pub fn task(period: Span, cost: Span, offset: Ticks = 0) -> CriticalTask {
   task_of(Timing { period, deadline: period, cost, offset })
 }
 
-// The same task, with runs that really take this long.
-pub fn taking(task: CriticalTask, ticks: Span) -> CriticalTask {
-  CriticalTask { ..task, run_time: always(_, ticks) }
+// The same task, with runs that really take one of these times.
+pub fn taking(task: CriticalTask, run_times: List<Span>) -> CriticalTask {
+  CriticalTask { ..task, run_time: choose_run_time(_, run_times) }
 }

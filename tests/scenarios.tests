@@ -1,12 +1,18 @@
 // Draws scenarios from a seed, and runs them on the real kernel.
 import random { Rng }
-import rerun { Damage, Fault, Kernel, Plan, Span, Timing }
+import rerun { CriticalTask, Damage, Fault, Kernel, Plan, Span, Timing }
 import rerun/board { Board }
 import ./model { Outcome, Scenario, Work }
 import ./rig { Recorder, taking, task_of }
 
 pub fn plan_of(critical: [Work], fault_spacing: Span) -> Plan {
-  Plan.admit(critical.map(work => taking(task_of(work.timing), work.run_time)), fault_spacing)
+  tasks = critical.map(work => CriticalTask {
+    ..taking(task_of(work.timing), work.run_times),
+    input_size: work.input_size,
+    output_size: work.output_size,
+  })
+
+  Plan.admit(tasks, fault_spacing)
 }
 
 // Runs the kernel `stride` ticks at a time.
@@ -18,13 +24,17 @@ pub fn observe(scenario: Scenario, stride: Span = 1000) -> Outcome {
     while kernel.now < scenario.end { kernel.run_until(min(kernel.now + stride, scenario.end)) }
   }
 
-  Outcome { events: recorder.events, report: kernel.report }
+  Outcome { events: recorder.events, reads: recorder.reads, report: kernel.report }
 }
 
 pub fn draw_timing(edit rng: Rng) -> Timing {
   period = rng.between(3, 60)
   deadline = if rng.chance(0.5) { period } else { rng.between(1, period) }
   Timing { period, deadline, cost: rng.between(1, 5), offset: rng.below(2) * rng.below(period) }
+}
+
+fn draw_size(edit rng: Rng) -> Size {
+  if rng.chance(0.9) { rng.below(5) } else { rng.below(40) }
 }
 
 // Few different bits, so that two faults often do the same damage.
@@ -38,10 +48,14 @@ pub fn as_declared(edit rng: Rng) -> Scenario {
   var scenario = Scenario { critical: [], fault_spacing: rng.between(3, 70), end: 300 }
   for _ in 0..12 {
     timing = draw_timing(edit rng)
-    work = Work {
-      timing,
-      run_time: if rng.chance(0.7) { timing.cost } else { rng.between(1, timing.cost) },
-    }
+    run_times: List<Span> = List.filled_by(rng.between(1, 3), _ => if rng.chance(0.7) {
+      timing.cost
+    } else {
+      rng.between(1, timing.cost)
+    })
+
+    input_size = draw_size(edit rng)
+    work = Work { timing, run_times, input_size, output_size: draw_size(edit rng) }
 
     _ = plan_of(scenario.critical + [work], scenario.fault_spacing) catch _ { continue }
     scenario.critical.push(work)
@@ -62,7 +76,10 @@ pub fn as_declared(edit rng: Rng) -> Scenario {
 pub fn stormy(edit rng: Rng) -> Scenario {
   var scenario = as_declared(edit rng)
   for edit work in scenario.critical {
-    if rng.chance(0.1) { work.run_time = work.timing.cost + rng.between(1, 3) }
+    cost = work.timing.cost
+    for edit run_time in work.run_times {
+      if rng.chance(0.1) { run_time = cost + rng.between(1, 3) }
+    }
   }
 
   for _ in 0..rng.below(120) {
@@ -79,6 +96,7 @@ test "the kernel does just what the model does, however its time is cut up" (see
     for stride in [1000, rng.between(1, 20)] {
       seen = observe(scenario, stride)
       expect seen.events == expected.events
+      expect seen.reads == expected.reads
       expect seen.report == expected.report
     }
   }
