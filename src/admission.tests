@@ -39,3 +39,17 @@ test "the largest times don't overflow" {
   expect Plan.admit([task(3, 3, 1), task(most, most, most)], most) fails :may_miss_deadline(1)
   expect Plan.admit([task(most, most, most / 3)], most).response_times == [most / 3 * 3]
 }
+
+fn refusal_text(tasks: [CriticalTask], fault_spacing: Span) -> Text {
+  _ = Plan.admit(tasks, fault_spacing) catch refusal { return "{refusal}" }
+  "admitted"
+}
+
+test "a refusal's text gives the reason, and names the task by its place and not its rank" {
+  tasks = [task(10, 10, 2), task(90, 90, 1), task(16, 16, 3)]
+  expect refusal_text(tasks, 100) == "task 2 may miss its deadline if a third run is needed"
+  expect refusal_text(tasks[1..], 10)
+    == "a job of task 0 may take longer than the fault spacing, so two faults could reach it"
+  expect refusal_text([task(90, 90, 1), task(8, 8, 3)], 100).starts_with("task 1 may miss")
+  expect refusal_text([task(90, 90, 1), task(9, 9, 3)], 8).starts_with("a job of task 1 may")
+}

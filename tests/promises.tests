@@ -119,7 +119,8 @@ test "in any storm, each job ends exactly once, by its deadline" (seed: u64) {
   var rng = random.new(seed)
   scenario = stormy(edit rng)
   var ended = List.filled(scenario.critical.size, 0)
-  for event in observe(scenario).events {
+  outcome = observe(scenario)
+  for event in outcome.events {
     (:published(job, now, _) | :withheld(job, now, _)) = event else continue
     ended[job.task] += 1
     expect job.number == ended[job.task]
@@ -130,4 +131,6 @@ test "in any storm, each job ends exactly once, by its deadline" (seed: u64) {
     Timing { period, deadline, offset, .. } = work.timing
     expect offset + ended[task] * period + deadline >= scenario.end
   }
+
+  expect outcome.report.withheld() == outcome.events.count(event => event is :withheld(_, _, _))
 }
