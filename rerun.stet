@@ -30,6 +30,7 @@ pub type Kernel {
   // The first tick that hasn't been run.
   pub readonly now: Ticks = 0,
   pub readonly report: Report = Report {},
+  plan: ProofOnly<Plan>,
   // The most urgent task comes first.
   critical: List<Critical>,
   ready_critical: ReadySet,
@@ -45,6 +46,15 @@ pub type Kernel {
   // it.
   fault_free_backlog: Int = 0,
 }
+  // The critical tasks are the plan's, in the order of its ranking.
+  claim @critical.size == @plan.ranking.size and @fault_spacing == @plan.fault_spacing
+  claim every rank, position in @plan.ranking {
+    @critical[rank].ballot.job.task == position
+      and identical(@critical[rank].task, @plan.tasks[position])
+  }
+
+  claim every method { identical(@plan, old @plan) }
+
   // A task is marked as ready exactly while it has an open job.
   claim every rank: Size {
     @ready_critical.has(rank) == (rank < @critical.size and @critical[rank].ballot.is_open)
@@ -56,7 +66,10 @@ pub type Kernel {
 
 // Optional tasks need no admission. They share what time is left, and an earlier one goes first.
 pub fn Kernel.new(plan: Plan, optional: [Timing] = []) -> Kernel {
+  claim identical(result.plan, plan)
+
   Kernel {
+    plan: proof_only(plan),
     critical: plan.ranking.map(position => Critical.new(position, plan.tasks[position])),
     ready_critical: ReadySet.new(plan.tasks.size),
     optional: List.filled_by(
@@ -114,6 +127,13 @@ fn Kernel.dispatch(edit self, limit: Span) {
   } else {
     @report.idle_ticks - old @report.idle_ticks == @now - old @now
   }
+
+  // Only the most urgent open job runs, and a task of any other rank is left as it was.
+  claim every rank in 0..old @critical.size {
+    (old self).is_most_urgent(rank) or identical(@critical[rank], (old @critical)[rank])
+  }
+
+  claim before Kernel.run_critical(_, rank, _) { (old self).is_most_urgent(rank) }
 
   if @ready_critical.first() is some(rank) {
     @run_critical(rank, limit)
@@ -200,6 +220,12 @@ fn Kernel.run_optional(edit self, rank: Size, limit: Span) {
     @ready_optional.remove(rank)
     @report.optional_finished += 1
   }
+}
+
+spec fn Kernel.is_most_urgent(self, rank: Int) -> Bool {
+  0 <= rank < @critical.size
+    and @critical[rank].ballot.is_open
+    and every higher in 0..rank { not @critical[higher].ballot.is_open }
 }
 
 fn Kernel.pass_time(edit self, ticks: Span) {

@@ -36,6 +36,11 @@ pub type Plan {
   claim every position in @ranking { position < @tasks.size }
   claim every position in 0..@tasks.size { @ranking.has(position) }
 
+  // A shorter deadline ranks higher, and in a tie the earlier task in the list does.
+  claim every lower in 0..@ranking.size {
+    every higher in 0..lower { goes_before(@tasks, @ranking[higher], @ranking[lower]) }
+  }
+
   // Each task's response time has room for it and the tasks above it, and for a third run.
   claim every rank, position in @ranking {
     window = @response_times[position]
@@ -128,6 +133,14 @@ fn demand(level: [Timing], window: Span, reserve: Span, limit: Span) -> Span? {
   }
 
   Span(total)
+}
+
+spec fn goes_before(tasks: [CriticalTask], a: Size, b: Size) -> Bool {
+  require a < tasks.size, b < tasks.size
+
+  first = tasks[a].timing.deadline
+  second = tasks[b].timing.deadline
+  first < second or first == second and a < b
 }
 
 spec fn two_runs(level: [Timing], window: Span) -> Int {

@@ -6,7 +6,7 @@ import ./task { CriticalTask }
 import ./time { Span, Ticks }
 
 pub type Critical {
-  task: CriticalTask,
+  pub readonly task: CriticalTask,
   pub readonly ballot: Ballot,
   // The job's saved input. Only a release writes it.
   input: List<u8>,
