@@ -46,7 +46,7 @@ pub type Plan {
     window = @response_times[position]
     window <= @tasks[position].timing.deadline
       and window <= @fault_spacing
-      and has_room(@ranking.map(each => @tasks[each].timing)[..rank + 1], window)
+      and has_room(timings_of(@tasks, @ranking)[..rank + 1], window)
   }
 
 // Admits all of the tasks or none, given that faults are at least `fault_spacing` ticks apart.
@@ -56,12 +56,41 @@ pub fn Plan.admit(tasks: [CriticalTask], fault_spacing: Span) -> Plan fails Refu
     identical(result.tasks[..], tasks) and result.fault_spacing == fault_spacing
   }
 
-  var ranking = List.filled_by(tasks.size, position => Size(position))
-  ranking.sort_by(position => tasks[position].timing.deadline)
-  ranked = ranking.map(position => tasks[position].timing)
+  // No shorter window would have done.
+  claim if succeeds {
+    every rank, position in result.ranking {
+      needs_more_than(
+        timings_of(tasks, result.ranking)[..rank + 1],
+        result.response_times[position] - 1,
+      )
+    }
+  }
+
+  // A task is only refused if there's no room for it within the limit that the refusal names.
+  claim if fails :may_miss_deadline(task) {
+    task < tasks.size
+      and task_needs_more_than(tasks, rank_by_deadline(tasks), task, tasks[task].timing.deadline)
+  }
+
+  claim if fails :may_meet_two_faults(task) {
+    task < tasks.size and task_needs_more_than(tasks, rank_by_deadline(tasks), task, fault_spacing)
+  }
+
+  ranking = rank_by_deadline(tasks)
+  ranked = List.filled_by(ranking.size, rank => tasks[ranking[rank]].timing)
+  prove ranked == timings_of(tasks, ranking)
 
   var response_times = List.filled(tasks.size, Span(1)), previous: Span = 1
   for rank, position in ranking {
+    invariant if rank == 0 { previous == 1 } else { needs_more_than(ranked[..rank], previous - 1) }
+    invariant every done in 0..rank {
+      needs_more_than(ranked[..done + 1], response_times[ranking[done]] - 1)
+    }
+
+    prove needs_more_than(ranked[..rank + 1], previous - 1) by {
+      if rank > 0 { more_tasks_need_more(ranked[..rank + 1], previous - 1) }
+    }
+
     response = response_time(ranked[..rank + 1], previous) else fail :may_miss_deadline(position)
     if response > fault_spacing { fail :may_meet_two_faults(position) }
     response_times[position] = response
@@ -69,6 +98,19 @@ pub fn Plan.admit(tasks: [CriticalTask], fault_spacing: Span) -> Plan fails Refu
   }
 
   Plan { tasks: copy tasks, fault_spacing, ranking, response_times }
+}
+
+fn rank_by_deadline(tasks: [CriticalTask]) -> List<Size> {
+  claim result.size == tasks.size
+  claim every position in result { position < tasks.size }
+  claim every position in 0..tasks.size { result.has(position) }
+  claim every lower in 0..result.size {
+    every higher in 0..lower { goes_before(tasks, result[higher], result[lower]) }
+  }
+
+  var ranking = List.filled_by(tasks.size, position => Size(position))
+  ranking.sort_by(position => tasks[position].timing.deadline)
+  ranking
 }
 
 // Returns the shortest window, of `at_least` ticks or more, that has room for these tasks. Returns
@@ -143,6 +185,12 @@ spec fn goes_before(tasks: [CriticalTask], a: Size, b: Size) -> Bool {
   first < second or first == second and a < b
 }
 
+spec fn timings_of(tasks: [CriticalTask], positions: [Size]) -> [Timing] {
+  require every position in positions { position < tasks.size }
+
+  positions.map(position => tasks[position].timing)
+}
+
 spec fn two_runs(level: [Timing], window: Span) -> Int {
   level.sum(timing => window.ceil_div(timing.period) * 2 * timing.cost)
 }
@@ -151,6 +199,36 @@ spec fn two_runs(level: [Timing], window: Span) -> Int {
 // one.
 spec fn has_room(level: [Timing], window: Span) -> Bool {
   every unlucky in level { two_runs(level, window) + unlucky.cost <= window }
+}
+
+spec fn needs_more_than(level: [Timing], ticks: Int) -> Bool {
+  every window: Span {
+    if window <= ticks { not has_room(level, window) }
+  }
+}
+
+spec fn task_needs_more_than(
+  tasks: [CriticalTask],
+  ranking: [Size],
+  task: Size,
+  ticks: Int,
+) -> Bool {
+  require every position in ranking { position < tasks.size }
+
+  every rank, position in ranking {
+    if position == task {
+      needs_more_than(timings_of(tasks, ranking)[..rank + 1], ticks)
+    }
+  }
+}
+
+proof fn more_tasks_need_more(level: [Timing], ticks: Int) {
+  require level.size > 0, needs_more_than(level[..level.size - 1], ticks)
+  claim needs_more_than(level, ticks)
+
+  prove every window: Span {
+    two_runs(level[..level.size - 1], window) <= two_runs(level, window)
+  }
 }
 
 proof fn longer_windows_hold_more(level: [Timing], window: Span, longer: Span) {
