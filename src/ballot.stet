@@ -13,7 +13,7 @@ pub type Ballot {
   // How many of the job's runs have ended, whether they finished or were stopped.
   pub readonly runs: Int = 0,
   // How many of `first` and `second` hold an output of this job.
-  held_count: Int = 0,
+  pub readonly held_count: Int = 0,
   first: List<u8>,
   second: List<u8>,
 }
@@ -96,6 +96,7 @@ pub fn Ballot.cast(edit self, now: Ticks, output: [u8]) -> Verdict {
 pub fn Ballot.abstain(edit self, now: Ticks) -> Verdict {
   require @is_open
   claim Board.publish never called, result != :published
+  claim (result == :withheld) == (old @runs == 2 or old @held_count < old @runs)
   claim Board.withhold.calls.size == if result == :withheld { 1 } else { 0 }
   claim @is_open == (result == :run_again), @job == old @job, @runs == old @runs + 1
   claim every bytes: [u8] { @holds(bytes) == (old self).holds(bytes) }
@@ -121,6 +122,6 @@ pub fn Ballot.expire(edit self, now: Ticks) {
 }
 
 // Whether a run of the current job has finished with exactly these bytes.
-spec fn Ballot.holds(self, bytes: [u8]) -> Bool {
+pub spec fn Ballot.holds(self, bytes: [u8]) -> Bool {
   @held_count >= 1 and bytes == @first or @held_count >= 2 and bytes == @second
 }

@@ -9,7 +9,7 @@ pub type Critical {
   pub readonly task: CriticalTask,
   pub readonly ballot: Ballot,
   // The job's saved input. Only a release writes it.
-  input: List<u8>,
+  pub readonly input: List<u8>,
   // What the run that's under way will hand to the ballot.
   output: List<u8>,
   // How long one run of this job takes if nothing stops it.
@@ -17,7 +17,35 @@ pub type Critical {
   // How long the run that's under way has had.
   used: Ticks = 0,
   is_hung: Bool = false,
+  pub readonly hits: ProofOnly<Hits> = proof_only(Hits {}),
 }
+  claim @input.size == @task.input_size and @output.size == @task.output_size
+  claim 0 <= @hits.on_run <= @hits.on_job
+
+  // The job's saved input decides how long its runs take.
+  claim if @ballot.is_open { @run_time == @task.ticks_for(@input) and @ticks_left() > 0 }
+
+  // A run that no fault has hit is a fresh one, whatever became of the runs before it.
+  claim if @ballot.is_open and @hits.on_run == 0 {
+    @output == @task.right_output(@input) and not @is_hung
+  }
+
+  // No run of a job that's over its cost has a vote, so it's withheld after two.
+  claim if @ballot.is_open and @is_over_cost() { @ballot.held_count == 0 and @ballot.runs <= 1 }
+
+  // Until a run that was hit has ended, the ballot has only the right output, from a first run.
+  claim if @ballot.is_open and not @is_over_cost() and @hits.on_job == @hits.on_run {
+    @ballot.held_count == @ballot.runs <= 1
+      and if @ballot.runs == 1 { @ballot.holds(@task.right_output(@input)) }
+  }
+
+  // After just one fault, a third run has the right output to agree with.
+  claim if @ballot.is_open and @hits.on_job <= 1 and @ballot.runs == 2 {
+    @ballot.holds(@task.right_output(@input))
+  }
+
+// How many faults have hit the current job, and how many of them hit the run that's under way.
+pub spec data Hits { on_job: Int = 0, on_run: Int = 0 }
 
 pub fn Critical.new(position: Size, take task: CriticalTask) -> Critical {
   ballot = Ballot.new(position, task.output_size)
@@ -28,11 +56,22 @@ pub fn Critical.new(position: Size, take task: CriticalTask) -> Critical {
 
 // Saves the next job's input, and sets up its first run.
 pub fn Critical.release(edit self, now: Ticks) {
+  claim Board.read_input.calls.size == 1
+  claim before Board.read_input(_, input) {
+    every byte in input { byte == 0 }
+  }
+
+  claim every Board.read_input(job, input) returned _ { job == @ballot.job and input == @input }
+  claim @hits.on_job == 0
+
   @ballot.open(now)
+  @hits = proof_only(Hits {})
   @input.fill(0)
   Board.read_input(@ballot.job, edit @input)
   @run_time = if @task.run_time is some(measure) { measure(@input) } else { @task.timing.cost }
-  @begin_run()
+  compute_afresh(@task, @input, edit @output)
+  @used = 0
+  @is_hung = false
 }
 
 // Whether this job needs longer than its task declared.
@@ -51,8 +90,9 @@ pub fn Critical.is_in_third_run(self) -> Bool { @ballot.runs == 2 }
 // Spoils the run that's under way. The kernel only finds out as it would on real hardware, when the
 // outputs differ or the run's time is up.
 pub fn Critical.suffer(edit self, damage: Damage) {
-  claim @input == old @input
+  claim @input == old @input, @hits.on_job == old @hits.on_job + 1
 
+  @hits = proof_only(Hits { on_job: @hits.on_job + 1, on_run: @hits.on_run + 1 })
   match damage {
     :flip(bit) => if @output.size > 0 { @output[bit / 8 % @output.size] ^= u8(1) << (bit % 8) }
     :hang => @is_hung = true
@@ -61,14 +101,38 @@ pub fn Critical.suffer(edit self, damage: Damage) {
 
 // Gives the run some time. If that ends it, this returns what became of the job.
 pub fn Critical.advance(edit self, ticks: Ticks, until: Ticks) -> Verdict? {
-  require ticks <= @ticks_left()
-  claim @input == old @input
+  require @ballot.is_open, ticks <= @ticks_left()
+  claim @input == old @input, @hits.on_job == old @hits.on_job
 
-  @used += ticks
-  if @ticks_left() > 0 { return none }
+  // Unless a fault hit this very run, the ballot is handed what the saved input gives.
+  claim before Ballot.cast(_, _, output) {
+    if old @hits.on_run == 0 { output == (old self).right_output() }
+  }
+
+  // One fault can't make the job publish a wrong output, or keep it from publishing.
+  claim before Board.publish(job, at, output) {
+    job == old @ballot.job
+      and at == until
+      and if old @hits.on_job <= 1 { output == (old self).right_output() }
+  }
+
+  claim before Board.withhold(job, at, _) {
+    job == old @ballot.job and at == until and (old @hits.on_job > 1 or (old self).is_over_cost())
+  }
+
+  if ticks < @ticks_left() {
+    @used += ticks
+    return none
+  }
 
   verdict = if @will_finish() { @ballot.cast(until, @output) } else { @ballot.abstain(until) }
-  if verdict == :run_again { @begin_run() }
+  if verdict == :run_again {
+    compute_afresh(@task, @input, edit @output)
+    @used = 0
+    @is_hung = false
+    @hits = proof_only(Hits { on_job: @hits.on_job })
+  }
+
   verdict
 }
 
@@ -77,9 +141,12 @@ pub fn Critical.expire(edit self, now: Ticks) { @ballot.expire(now) }
 fn Critical.will_finish(self) -> Bool { not @is_hung and not @is_over_cost() }
 
 // The whole calculation is done here, and the simulated time that it takes passes afterward.
-fn Critical.begin_run(edit self) {
-  @output.fill(0)
-  @task.compute(@input, edit @output)
-  @used = 0
-  @is_hung = false
+fn compute_afresh(task: CriticalTask, input: [u8], edit output: List<u8>) {
+  proved require output.size == task.output_size
+  claim output == task.right_output(input), output.size == task.output_size
+
+  output.fill(0)
+  task.compute(input, edit output)
 }
+
+pub spec fn Critical.right_output(self) -> [u8] { @task.right_output(@input) }

@@ -18,3 +18,14 @@ pub data CriticalTask {
   // How long a run really takes on a given input. Without this, each run takes its declared cost.
   run_time: (fn([u8]) -> Span)? = none,
 }
+
+// What a run that no fault touches makes of this input.
+pub fn CriticalTask.right_output(self, input: [u8]) -> List<u8> {
+  var output = List.filled(@output_size, u8(0))
+  @compute(input, edit output)
+  output
+}
+
+pub spec fn CriticalTask.ticks_for(self, input: [u8]) -> Int {
+  if @run_time is some(measure) { measure(input) } else { @timing.cost }
+}
