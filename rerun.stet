@@ -53,6 +53,17 @@ pub type Kernel {
       and identical(@critical[rank].task, @plan.tasks[position])
   }
 
+  // No release is skipped, and no job stays open past its deadline.
+  claim @timers.cycles.size == @critical.size + @optional.size
+  claim every rank, task in @critical {
+    @timers.cycles[rank].timing == task.task.timing
+      and @timers.cycles[rank].next_release == task.next_release()
+      and task.ballot.job.released <= @now <= @timers.alarm_at(rank)
+      and if task.ballot.is_open {
+        @timers.alarm_at(rank) == task.ballot.job.released + task.task.timing.deadline
+      }
+  }
+
   claim every method { identical(@plan, old @plan) }
 
   // A task is marked as ready exactly while it has an open job.
@@ -100,12 +111,8 @@ pub fn Kernel.run_until(edit self, end: Ticks) uses Board {
   claim never uses Optional.advance except [Kernel.dispatch]
 
   while @now < end {
-    while @timers.take_due(@now) is some(alarm) {
-      if alarm.slot < @critical.size {
-        @wake_critical(alarm.slot, alarm.is_release)
-      } else {
-        @wake_optional(alarm.slot - @critical.size, alarm.is_release)
-      }
+    while @timers.due(@now) is some(slot) {
+      if slot < @critical.size { @wake_critical(slot) } else { @wake_optional(slot) }
     }
 
     while @faults.take_due(@now) is some(damage) { @strike(damage) }
@@ -116,6 +123,7 @@ pub fn Kernel.run_until(edit self, end: Ticks) uses Board {
 
 // Gives the processor to the most urgent job, for up to `limit` ticks.
 fn Kernel.dispatch(edit self, limit: Span) {
+  proved require @is_quiet_for(limit)
   claim old @now < @now <= old @now + limit
 
   // While a critical job is open, for any of its runs, no time goes to anything else.
@@ -140,13 +148,16 @@ fn Kernel.dispatch(edit self, limit: Span) {
   } else if @ready_optional.first() is some(rank) {
     @run_optional(rank, limit)
   } else {
-    @pass_time(limit)
+    pass_time(edit @now, edit @fault_free_backlog, limit)
     @report.idle_ticks += limit
   }
 }
 
 // A job that's still open at its task's alarm has reached its deadline.
-fn Kernel.wake_critical(edit self, rank: Size, is_release: Bool) {
+fn Kernel.wake_critical(edit self, rank: Size) {
+  proved require rank < @critical.size, @timers.is_next(rank), @timers.alarm_at(rank) <= @now
+
+  is_release = @timers.rearm(rank)
   edit task = @critical[rank]
   if task.ballot.is_open {
     task.expire(@now)
@@ -163,7 +174,11 @@ fn Kernel.wake_critical(edit self, rank: Size, is_release: Bool) {
   }
 }
 
-fn Kernel.wake_optional(edit self, rank: Size, is_release: Bool) {
+fn Kernel.wake_optional(edit self, slot: Size) {
+  proved require slot >= @critical.size, @timers.is_next(slot)
+
+  is_release = @timers.rearm(slot)
+  rank = slot - @critical.size
   edit task = @optional[rank]
   if task.is_open() {
     task.expire(@now)
@@ -185,12 +200,14 @@ fn Kernel.strike(edit self, damage: Damage) {
 }
 
 fn Kernel.run_critical(edit self, rank: Size, limit: Span) {
+  proved require @is_most_urgent(rank), @is_quiet_for(limit)
+
   ticks = Span(min(limit, @critical[rank].ticks_left()))
   if ticks > @fault_free_backlog and @ready_optional.first() is not none {
     @report.displaced_ticks += ticks - @fault_free_backlog
   }
 
-  @pass_time(ticks)
+  pass_time(edit @now, edit @fault_free_backlog, ticks)
   @report.critical_ticks += ticks
 
   edit task = @critical[rank]
@@ -210,8 +227,10 @@ fn Kernel.run_critical(edit self, rank: Size, limit: Span) {
 }
 
 fn Kernel.run_optional(edit self, rank: Size, limit: Span) {
+  proved require @is_quiet_for(limit)
+
   ticks = Span(min(limit, @optional[rank].ticks_left))
-  @pass_time(ticks)
+  pass_time(edit @now, edit @fault_free_backlog, ticks)
   @report.optional_ticks += ticks
 
   edit task = @optional[rank]
@@ -228,7 +247,11 @@ spec fn Kernel.is_most_urgent(self, rank: Int) -> Bool {
     and every higher in 0..rank { not @critical[higher].ballot.is_open }
 }
 
-fn Kernel.pass_time(edit self, ticks: Span) {
-  @now += ticks
-  @fault_free_backlog = max(@fault_free_backlog - ticks, 0)
+spec fn Kernel.is_quiet_for(self, ticks: Int) -> Bool {
+  every rank in 0..@critical.size { @now + ticks <= @timers.alarm_at(rank) }
+}
+
+fn pass_time(edit now: Ticks, edit backlog: Int, ticks: Span) {
+  now += ticks
+  backlog = max(backlog - ticks, 0)
 }

@@ -22,6 +22,14 @@ pub type Critical {
   claim @input.size == @task.input_size and @output.size == @task.output_size
   claim 0 <= @hits.on_run <= @hits.on_job
 
+  // Jobs are released a period apart, from the task's offset.
+  claim @ballot.job.number >= 0
+  claim if @ballot.job.number == 0 {
+    not @ballot.is_open
+  } else {
+    @ballot.job.released == @task.timing.offset + (@ballot.job.number - 1) * @task.timing.period
+  }
+
   // The job's saved input decides how long its runs take.
   claim if @ballot.is_open { @run_time == @task.ticks_for(@input) and @ticks_left() > 0 }
 
@@ -56,6 +64,7 @@ pub fn Critical.new(position: Size, take task: CriticalTask) -> Critical {
 
 // Saves the next job's input, and sets up its first run.
 pub fn Critical.release(edit self, now: Ticks) {
+  proved require now == @next_release()
   claim Board.read_input.calls.size == 1
   claim before Board.read_input(_, input) {
     every byte in input { byte == 0 }
@@ -147,6 +156,14 @@ fn compute_afresh(task: CriticalTask, input: [u8], edit output: List<u8>) {
 
   output.fill(0)
   task.compute(input, edit output)
+}
+
+pub spec fn Critical.next_release(self) -> Int {
+  if @ballot.job.number == 0 {
+    @task.timing.offset
+  } else {
+    @ballot.job.released + @task.timing.period
+  }
 }
 
 pub spec fn Critical.right_output(self) -> [u8] { @task.right_output(@input) }

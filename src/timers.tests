@@ -7,9 +7,9 @@ test "releases and deadlines come in order of time, and then of slot" {
   var seen = List<(Int, Int, Bool)>()
   while timers.quiet_until(11) < 11 {
     now = timers.quiet_until(11)
-    if now > 0 and seen.last()?.0 != now { expect timers.take_due(now - 1) is none }
-    alarm = timers.take_due(now) else panic("an alarm is due")
-    seen.push((now, alarm.slot, alarm.is_release))
+    if now > 0 and seen.last()?.0 != now { expect timers.due(now - 1) is none }
+    slot = timers.due(now) else panic("an alarm is due")
+    seen.push((now, slot, timers.rearm(slot)))
   }
 
   expect seen == [
@@ -25,5 +25,5 @@ test "releases and deadlines come in order of time, and then of slot" {
 
 test "with no tasks, nothing is ever due" {
   var timers = Timers.new([])
-  expect timers.quiet_until(9) == 9 and timers.take_due(9) is none
+  expect timers.quiet_until(9) == 9 and timers.due(9) is none
 }
