@@ -3,10 +3,10 @@
 
 pub module
 
-import ./board { Board }
+import ./board { Board, Job }
 import ./src/admission
-import ./src/ballot { Ballot }
-import ./src/critical { Critical }
+import ./src/ballot { Ballot, endings }
+import ./src/critical { Critical, earlier_jobs_have_ended }
 import ./src/faults { Faults }
 import ./src/optional { Optional }
 import ./src/ready { ReadySet }
@@ -64,6 +64,13 @@ pub type Kernel {
       }
   }
 
+  // The board hears of each job once, as it ends, and a job that has ended stays that way.
+  claim every method {
+    every job: Job {
+      Int(@has_ended(job)) == Int((old self).has_ended(job)) + endings(job)
+    }
+  }
+
   claim every method { identical(@plan, old @plan) }
 
   // A task is marked as ready exactly while it has an open job.
@@ -77,7 +84,7 @@ pub type Kernel {
 
 // Optional tasks need no admission. They share what time is left, and an earlier one goes first.
 pub fn Kernel.new(plan: Plan, optional: [Timing] = []) -> Kernel {
-  claim identical(result.plan, plan)
+  claim identical(result.plan, plan), every job: Job { not result.has_ended(job) }
 
   Kernel {
     plan: proof_only(plan),
@@ -106,16 +113,43 @@ pub fn Kernel.inject(edit self, fault: Fault) {
 pub fn Kernel.run_until(edit self, end: Ticks) uses Board {
   require end >= @now
   claim @now == end
+
+  // In any storm, each job whose deadline has passed has been published or withheld.
+  claim every job: Job {
+    if @plan.releases(job) and job.released + @plan.tasks[job.task].timing.deadline < end {
+      @has_ended(job)
+    }
+  } by {
+    if @plan.releases(job) {
+      earlier_jobs_have_ended(@critical[@plan.rank_of(job.task)], job)
+    }
+  }
+
   claim never uses Board.publish except [Ballot.cast]
   claim never uses Board.read_input except [Critical.release]
   claim never uses Optional.advance except [Kernel.dispatch]
 
+  spec start = self
   while @now < end {
+    invariant every job: Job {
+      Int(@has_ended(job)) == Int(start.has_ended(job)) + endings(job)
+    }
+
     while @timers.due(@now) is some(slot) {
+      invariant every job: Job {
+        Int(@has_ended(job)) == Int(start.has_ended(job)) + endings(job)
+      }
+
       if slot < @critical.size { @wake_critical(slot) } else { @wake_optional(slot) }
     }
 
-    while @faults.take_due(@now) is some(damage) { @strike(damage) }
+    while @faults.take_due(@now) is some(damage) {
+      invariant every job: Job {
+        Int(@has_ended(job)) == Int(start.has_ended(job)) + endings(job)
+      }
+
+      @strike(damage)
+    }
 
     @dispatch(Span(@timers.quiet_until(@faults.quiet_until(end)) - @now))
   }
@@ -239,6 +273,10 @@ fn Kernel.run_optional(edit self, rank: Size, limit: Span) {
     @ready_optional.remove(rank)
     @report.optional_finished += 1
   }
+}
+
+spec fn Kernel.has_ended(self, job: Job) -> Bool {
+  job.task < @critical.size and @critical[@plan.rank_of(job.task)].has_ended(job)
 }
 
 spec fn Kernel.is_most_urgent(self, rank: Int) -> Bool {

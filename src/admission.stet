@@ -4,6 +4,7 @@
 // task, or of a more urgent one, is waiting. If it's no longer than the fault spacing, it holds at
 // most one fault, which adds one run of one of those tasks. If all of that work fits in the window,
 // the task's job ends inside it.
+import ../board { Job }
 import ./task { CriticalTask, Timing }
 import ./time { Span }
 
@@ -175,6 +176,22 @@ fn demand(level: [Timing], window: Span, reserve: Span, limit: Span) -> Span? {
   }
 
   Span(total)
+}
+
+// Whether this is one of the jobs that the plan calls for.
+pub spec fn Plan.releases(self, job: Job) -> Bool {
+  job.task < @tasks.size and @tasks[job.task].timing.releases(job.number, job.released)
+}
+
+pub spec fn Plan.rank_of(self, task: Size) -> Int {
+  opaque
+
+  claim if task < @tasks.size { 0 <= result < @ranking.size and @ranking[result] == task }
+  claim every rank, position in @ranking {
+    if position == task { rank == result }
+  }
+
+  @ranking.find(task) else 0
 }
 
 spec fn goes_before(tasks: [CriticalTask], a: Size, b: Size) -> Bool {

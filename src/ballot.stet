@@ -67,6 +67,9 @@ pub fn Ballot.cast(edit self, now: Ticks, output: [u8]) -> Verdict {
   claim Board.publish.calls.size == if result == :published { 1 } else { 0 }
   claim Board.withhold.calls.size == if result == :withheld { 1 } else { 0 }
   claim @is_open == (result == :run_again), @job == old @job, @runs == old @runs + 1
+  claim every job: Job {
+    endings(job) == if job == @job and not @is_open { 1 } else { 0 }
+  }
 
   claim if @is_open {
     every bytes: [u8] {
@@ -99,6 +102,10 @@ pub fn Ballot.abstain(edit self, now: Ticks) -> Verdict {
   claim (result == :withheld) == (old @runs == 2 or old @held_count < old @runs)
   claim Board.withhold.calls.size == if result == :withheld { 1 } else { 0 }
   claim @is_open == (result == :run_again), @job == old @job, @runs == old @runs + 1
+  claim every job: Job {
+    endings(job) == if job == @job and not @is_open { 1 } else { 0 }
+  }
+
   claim every bytes: [u8] { @holds(bytes) == (old self).holds(bytes) }
 
   @runs += 1
@@ -116,9 +123,17 @@ pub fn Ballot.expire(edit self, now: Ticks) {
   require @is_open
   claim Board.publish never called, Board.withhold.calls.size == 1
   claim not @is_open, @job == old @job
+  claim every job: Job {
+    endings(job) == if job == @job { 1 } else { 0 }
+  }
 
   @is_open = false
   Board.withhold(@job, now, :late)
+}
+
+// How many times the board has been told that this job was published or withheld.
+pub spec fn endings(job: Job) -> Int {
+  Board.publish(job).calls.size + Board.withhold(job).calls.size
 }
 
 // Whether a run of the current job has finished with exactly these bytes.

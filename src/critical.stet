@@ -1,6 +1,6 @@
 // Takes each job of one critical task through its runs.
-import ./ballot { Ballot, Verdict }
-import ../board { Board }
+import ./ballot { Ballot, Verdict, endings }
+import ../board { Board, Job }
 import ./faults { Damage }
 import ./task { CriticalTask }
 import ./time { Span, Ticks }
@@ -27,7 +27,14 @@ pub type Critical {
   claim if @ballot.job.number == 0 {
     not @ballot.is_open
   } else {
-    @ballot.job.released == @task.timing.offset + (@ballot.job.number - 1) * @task.timing.period
+    @task.timing.releases(@ballot.job.number, @ballot.job.released)
+  }
+
+  // The board hears of each job once, as it ends, and a job that has ended stays that way.
+  claim every method {
+    every job: Job {
+      Int(@has_ended(job)) == Int((old self).has_ended(job)) + endings(job)
+    }
   }
 
   // The job's saved input decides how long its runs take.
@@ -166,4 +173,20 @@ pub spec fn Critical.next_release(self) -> Int {
   }
 }
 
+pub spec fn Critical.has_ended(self, job: Job) -> Bool {
+  job.task == @ballot.job.task
+    and @task.timing.releases(job.number, job.released)
+    and (job.number < @ballot.job.number
+      or job.number == @ballot.job.number and not @ballot.is_open)
+}
+
 pub spec fn Critical.right_output(self) -> [u8] { @task.right_output(@input) }
+
+// A job that was due to be released before the next one has ended, unless it's the one that's open.
+pub proof fn earlier_jobs_have_ended(critical: Critical, job: Job) {
+  require job.task == critical.ballot.job.task,
+    critical.task.timing.releases(job.number, job.released)
+  claim job.released >= critical.next_release()
+    or critical.has_ended(job)
+    or critical.ballot.is_open and job == critical.ballot.job
+}

@@ -29,3 +29,10 @@ pub fn CriticalTask.right_output(self, input: [u8]) -> List<u8> {
 pub spec fn CriticalTask.ticks_for(self, input: [u8]) -> Int {
   if @run_time is some(measure) { measure(input) } else { @timing.cost }
 }
+
+// Whether this is the time at which the task releases the job of this number.
+pub spec fn Timing.releases(self, number: Int, at: Int) -> Bool {
+  opaque
+
+  number >= 1 and at == @offset + (number - 1) * @period
+}
