@@ -7,7 +7,7 @@ import ./board { Board, Job }
 import ./src/admission
 import ./src/ballot { Ballot, endings }
 import ./src/critical { Critical, earlier_jobs_have_ended }
-import ./src/faults { Faults }
+import ./src/faults { Faults, are_spaced, struck_faults_are_spaced }
 import ./src/optional { Optional }
 import ./src/ready { ReadySet }
 import ./src/report as reports
@@ -64,6 +64,13 @@ pub type Kernel {
       }
   }
 
+  // Each fault strikes in its own tick, and none counts as too close if all are spaced as declared.
+  claim @faults.is_quiet_before(@now) and @report.faults == @faults.struck.size
+  claim @last_fault == @faults.struck.last()?.at and (@last_fault else 0) <= @now
+  claim @report.faults_too_close >= 0 and if @has_spaced_faults() { @report.faults_too_close == 0 }
+
+  claim every method except [inject] { @faults.injected == old @faults.injected }
+
   // The board hears of each job once, as it ends, and a job that has ended stays that way.
   claim every method {
     every job: Job {
@@ -84,7 +91,8 @@ pub type Kernel {
 
 // Optional tasks need no admission. They share what time is left, and an earlier one goes first.
 pub fn Kernel.new(plan: Plan, optional: [Timing] = []) -> Kernel {
-  claim identical(result.plan, plan), every job: Job { not result.has_ended(job) }
+  claim identical(result.plan, plan), result.faults.injected.is_empty()
+  claim every job: Job { not result.has_ended(job) }
 
   Kernel {
     plan: proof_only(plan),
@@ -104,6 +112,7 @@ pub fn Kernel.new(plan: Plan, optional: [Timing] = []) -> Kernel {
 // closer together than the plan allows.
 pub fn Kernel.inject(edit self, fault: Fault) {
   require fault.at >= @now
+  claim @faults.injected == old @faults.injected + [fault]
 
   @faults.add(fault)
 }
@@ -143,12 +152,12 @@ pub fn Kernel.run_until(edit self, end: Ticks) uses Board {
       if slot < @critical.size { @wake_critical(slot) } else { @wake_optional(slot) }
     }
 
-    while @faults.take_due(@now) is some(damage) {
+    while @faults.is_due(@now) {
       invariant every job: Job {
         Int(@has_ended(job)) == Int(start.has_ended(job)) + endings(job)
       }
 
-      @strike(damage)
+      @strike()
     }
 
     @dispatch(Span(@timers.quiet_until(@faults.quiet_until(end)) - @now))
@@ -226,7 +235,11 @@ fn Kernel.wake_optional(edit self, slot: Size) {
   }
 }
 
-fn Kernel.strike(edit self, damage: Damage) {
+fn Kernel.strike(edit self) {
+  proved require not @faults.is_quiet_before(@now + 1)
+
+  damage = @faults.take_due(@now).damage
+  proof struck_faults_are_spaced(@faults, @fault_spacing)
   @report.faults += 1
   if @last_fault is some(last) and @now - last < @fault_spacing { @report.faults_too_close += 1 }
   @last_fault = @now
@@ -286,8 +299,11 @@ spec fn Kernel.is_most_urgent(self, rank: Int) -> Bool {
 }
 
 spec fn Kernel.is_quiet_for(self, ticks: Int) -> Bool {
-  every rank in 0..@critical.size { @now + ticks <= @timers.alarm_at(rank) }
+  @faults.is_quiet_before(@now + ticks)
+    and every rank in 0..@critical.size { @now + ticks <= @timers.alarm_at(rank) }
 }
+
+spec fn Kernel.has_spaced_faults(self) -> Bool { are_spaced(@faults.injected, @plan.fault_spacing) }
 
 fn pass_time(edit now: Ticks, edit backlog: Int, ticks: Span) {
   now += ticks
