@@ -202,19 +202,19 @@ spec fn goes_before(tasks: [CriticalTask], a: Size, b: Size) -> Bool {
   first < second or first == second and a < b
 }
 
-spec fn timings_of(tasks: [CriticalTask], positions: [Size]) -> [Timing] {
+pub spec fn timings_of(tasks: [CriticalTask], positions: [Size]) -> [Timing] {
   require every position in positions { position < tasks.size }
 
   positions.map(position => tasks[position].timing)
 }
 
-spec fn two_runs(level: [Timing], window: Span) -> Int {
+pub spec fn two_runs(level: [Timing], window: Span) -> Int {
   level.sum(timing => window.ceil_div(timing.period) * 2 * timing.cost)
 }
 
 // Whether the window fits two runs of every job that can be released in it, and a third run of any
 // one.
-spec fn has_room(level: [Timing], window: Span) -> Bool {
+pub spec fn has_room(level: [Timing], window: Span) -> Bool {
   every unlucky in level { two_runs(level, window) + unlucky.cost <= window }
 }
 
