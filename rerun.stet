@@ -4,13 +4,14 @@
 pub module
 
 import ./board { Board, Job }
-import ./src/admission
+import ./src/admission { timings_of }
 import ./src/ballot { Ballot, endings }
 import ./src/critical { Critical, earlier_jobs_have_ended }
 import ./src/faults { Faults, are_spaced, struck_faults_are_spaced }
 import ./src/optional { Optional }
 import ./src/ready { ReadySet }
 import ./src/report as reports
+import ./src/schedule { Schedule }
 import ./src/task as tasks
 import ./src/time
 import ./src/timers { Timers }
@@ -45,12 +46,18 @@ pub type Kernel {
   // delays other critical jobs, so the ticks that it takes from optional work may come long after
   // it.
   fault_free_backlog: Int = 0,
+  schedule: ProofOnly<Schedule>,
 }
   // The critical tasks are the plan's, in the order of its ranking.
   claim @critical.size == @plan.ranking.size and @fault_spacing == @plan.fault_spacing
   claim every rank, position in @plan.ranking {
     @critical[rank].ballot.job.task == position
       and identical(@critical[rank].task, @plan.tasks[position])
+  }
+
+  claim @schedule.response_times.size == @critical.size
+  claim every rank, position in @plan.ranking {
+    @schedule.response_times[rank] == @plan.response_times[position]
   }
 
   // No release is skipped, and no job stays open past its deadline.
@@ -70,6 +77,24 @@ pub type Kernel {
   claim @report.faults_too_close >= 0 and if @has_spaced_faults() { @report.faults_too_close == 0 }
 
   claim every method except [inject] { @faults.injected == old @faults.injected }
+
+  // Until a fault comes too close, no job is hit twice, and each has time for all its runs.
+  claim if @report.faults_too_close == 0 {
+    every rank, task in @critical {
+      if task.ballot.is_open {
+        task.hits.on_job <= 1
+          and @now + task.ticks_owed() <= task.ballot.job.released + @schedule.response_times[rank]
+          and (task.hits.on_job == 0
+            or @last_fault is some(last) and last >= task.ballot.job.released)
+      }
+    }
+  }
+
+  // The reason is in src/schedule.stet.
+  claim if @report.faults_too_close == 0 {
+    @schedule.is_on_time(@now, @next_fault())
+      and every rank, task in @critical { @schedule.loads[rank] == task.load() }
+  }
 
   // The board hears of each job once, as it ends, and a job that has ended stays that way.
   claim every method {
@@ -94,9 +119,19 @@ pub fn Kernel.new(plan: Plan, optional: [Timing] = []) -> Kernel {
   claim identical(result.plan, plan), result.faults.injected.is_empty()
   claim every job: Job { not result.has_ended(job) }
 
+  critical = plan.ranking.map(position => Critical.new(position, plan.tasks[position]))
+  spec start = Schedule {
+    loads: critical.map(task => task.load()),
+    response_times: plan.ranking.map(position => plan.response_times[position]),
+    window_ends: plan.ranking.map(_ => 0),
+  }
+
+  proof schedule.idle_is_on_time(start, 0, 0)
+
   Kernel {
     plan: proof_only(plan),
-    critical: plan.ranking.map(position => Critical.new(position, plan.tasks[position])),
+    schedule: proof_only(start),
+    critical,
     ready_critical: ReadySet.new(plan.tasks.size),
     optional: List.filled_by(
       optional.size,
@@ -193,6 +228,7 @@ fn Kernel.dispatch(edit self, limit: Span) {
   } else {
     pass_time(edit @now, edit @fault_free_backlog, limit)
     @report.idle_ticks += limit
+    proof schedule.idle_is_on_time(@schedule, @now, @next_fault())
   }
 }
 
@@ -200,6 +236,7 @@ fn Kernel.dispatch(edit self, limit: Span) {
 fn Kernel.wake_critical(edit self, rank: Size) {
   proved require rank < @critical.size, @timers.is_next(rank), @timers.alarm_at(rank) <= @now
 
+  spec was = self
   is_release = @timers.rearm(rank)
   edit task = @critical[rank]
   if task.ballot.is_open {
@@ -214,6 +251,12 @@ fn Kernel.wake_critical(edit self, rank: Size) {
     @fault_free_backlog += task.fault_free_ticks()
     @report.released += 1
     if task.is_over_cost() { @report.over_cost += 1 }
+    @schedule = proof_only(@schedule.after_release(rank, @now))
+    proof if was.report.faults_too_close == 0 {
+      prove was.schedule.loads.map(load => load.timing) == timings_of(@plan.tasks, @plan.ranking)
+      schedule.release_is_on_time(was.schedule, rank, @now, was.next_fault())
+      schedule.open_jobs_have_time(@schedule, @now, was.next_fault())
+    }
   }
 }
 
@@ -238,17 +281,29 @@ fn Kernel.wake_optional(edit self, slot: Size) {
 fn Kernel.strike(edit self) {
   proved require not @faults.is_quiet_before(@now + 1)
 
+  spec was = self
   damage = @faults.take_due(@now).damage
   proof struck_faults_are_spaced(@faults, @fault_spacing)
   @report.faults += 1
   if @last_fault is some(last) and @now - last < @fault_spacing { @report.faults_too_close += 1 }
   @last_fault = @now
-  if @ready_critical.first() is some(rank) { @critical[rank].suffer(damage) }
+  if @ready_critical.first() is some(rank) {
+    @critical[rank].suffer(damage)
+    @schedule = proof_only(@schedule.with_left(rank, @critical[rank].ticks_owed()))
+    proof if @report.faults_too_close == 0 {
+      prove was.critical[rank].hits.on_job == 0
+      schedule.fault_is_on_time(was.schedule, rank, @now, was.next_fault(), @fault_spacing)
+      schedule.open_jobs_have_time(@schedule, @now, @now + @fault_spacing)
+    }
+  } else {
+    proof schedule.idle_is_on_time(@schedule, @now, @now + @fault_spacing)
+  }
 }
 
 fn Kernel.run_critical(edit self, rank: Size, limit: Span) {
   proved require @is_most_urgent(rank), @is_quiet_for(limit)
 
+  spec was = self
   ticks = Span(min(limit, @critical[rank].ticks_left()))
   if ticks > @fault_free_backlog and @ready_optional.first() is not none {
     @report.displaced_ticks += ticks - @fault_free_backlog
@@ -261,7 +316,14 @@ fn Kernel.run_critical(edit self, rank: Size, limit: Span) {
   is_third_run = task.is_in_third_run()
   if is_third_run { @report.third_run_ticks += ticks }
 
-  match task.advance(ticks, @now) else return {
+  verdict = task.advance(ticks, @now)
+  @schedule = proof_only(@schedule.with_left(rank, task.ticks_owed()))
+  proof if was.report.faults_too_close == 0 {
+    schedule.run_is_on_time(was.schedule, rank, was.now, was.next_fault(), ticks, task.ticks_owed())
+    schedule.open_jobs_have_time(@schedule, @now, was.next_fault())
+  }
+
+  match verdict else return {
     :run_again => return
     :published => {
       @report.published += 1
@@ -274,9 +336,10 @@ fn Kernel.run_critical(edit self, rank: Size, limit: Span) {
 }
 
 fn Kernel.run_optional(edit self, rank: Size, limit: Span) {
-  proved require @is_quiet_for(limit)
+  proved require @is_quiet_for(limit), every task in @critical { not task.ballot.is_open }
 
   ticks = Span(min(limit, @optional[rank].ticks_left))
+  proof schedule.idle_is_on_time(@schedule, @now + ticks, @next_fault())
   pass_time(edit @now, edit @fault_free_backlog, ticks)
   @report.optional_ticks += ticks
 
@@ -301,6 +364,11 @@ spec fn Kernel.is_most_urgent(self, rank: Int) -> Bool {
 spec fn Kernel.is_quiet_for(self, ticks: Int) -> Bool {
   @faults.is_quiet_before(@now + ticks)
     and every rank in 0..@critical.size { @now + ticks <= @timers.alarm_at(rank) }
+}
+
+// The soonest that a fault may come, as declared.
+spec fn Kernel.next_fault(self) -> Int {
+  if @last_fault is some(last) { last + @fault_spacing } else { 0 }
 }
 
 spec fn Kernel.has_spaced_faults(self) -> Bool { are_spaced(@faults.injected, @plan.fault_spacing) }

@@ -2,6 +2,7 @@
 import ./ballot { Ballot, Verdict, endings }
 import ../board { Board, Job }
 import ./faults { Damage }
+import ./schedule { Load }
 import ./task { CriticalTask }
 import ./time { Span, Ticks }
 
@@ -28,6 +29,10 @@ pub type Critical {
     not @ballot.is_open
   } else {
     @task.timing.releases(@ballot.job.number, @ballot.job.released)
+  }
+
+  claim every method {
+    identical(@task, old @task) and @ballot.job.task == old @ballot.job.task
   }
 
   // The board hears of each job once, as it ends, and a job that has ended stays that way.
@@ -59,6 +64,8 @@ pub type Critical {
     @ballot.holds(@task.right_output(@input))
   }
 
+  claim if @ballot.is_open { @ticks_owed() >= @ticks_left() }
+
 // How many faults have hit the current job, and how many of them hit the run that's under way.
 pub spec data Hits { on_job: Int = 0, on_run: Int = 0 }
 
@@ -72,13 +79,16 @@ pub fn Critical.new(position: Size, take task: CriticalTask) -> Critical {
 // Saves the next job's input, and sets up its first run.
 pub fn Critical.release(edit self, now: Ticks) {
   proved require now == @next_release()
+  claim @ballot.is_open,
+    @ballot.job.released == now,
+    @ballot.job.number == old @ballot.job.number + 1
   claim Board.read_input.calls.size == 1
   claim before Board.read_input(_, input) {
     every byte in input { byte == 0 }
   }
 
   claim every Board.read_input(job, input) returned _ { job == @ballot.job and input == @input }
-  claim @hits.on_job == 0
+  claim @hits.on_job == 0, @ticks_owed() == 2 * @task.timing.cost
 
   @ballot.open(now)
   @hits = proof_only(Hits {})
@@ -107,6 +117,9 @@ pub fn Critical.is_in_third_run(self) -> Bool { @ballot.runs == 2 }
 // outputs differ or the run's time is up.
 pub fn Critical.suffer(edit self, damage: Damage) {
   claim @input == old @input, @hits.on_job == old @hits.on_job + 1
+  claim if @ballot.is_open and old @hits.on_job == 0 {
+    @ticks_owed() == (old self).ticks_owed() + @task.timing.cost
+  }
 
   @hits = proof_only(Hits { on_job: @hits.on_job + 1, on_run: @hits.on_run + 1 })
   match damage {
@@ -119,6 +132,8 @@ pub fn Critical.suffer(edit self, damage: Damage) {
 pub fn Critical.advance(edit self, ticks: Ticks, until: Ticks) -> Verdict? {
   require @ballot.is_open, ticks <= @ticks_left()
   claim @input == old @input, @hits.on_job == old @hits.on_job
+  claim @ballot.job == old @ballot.job, @ballot.is_open == (result is none or result == :run_again)
+  claim @ticks_owed() <= (old self).ticks_owed() - ticks
 
   // Unless a fault hit this very run, the ballot is handed what the saved input gives.
   claim before Ballot.cast(_, _, output) {
@@ -152,7 +167,11 @@ pub fn Critical.advance(edit self, ticks: Ticks, until: Ticks) -> Verdict? {
   verdict
 }
 
-pub fn Critical.expire(edit self, now: Ticks) { @ballot.expire(now) }
+pub fn Critical.expire(edit self, now: Ticks) {
+  claim not @ballot.is_open, @ballot.job == old @ballot.job, @input == old @input
+
+  @ballot.expire(now)
+}
 
 fn Critical.will_finish(self) -> Bool { not @is_hung and not @is_over_cost() }
 
@@ -178,6 +197,16 @@ pub spec fn Critical.has_ended(self, job: Job) -> Bool {
     and @task.timing.releases(job.number, job.released)
     and (job.number < @ballot.job.number
       or job.number == @ballot.job.number and not @ballot.is_open)
+}
+
+// The most time that the job needs, if it's hit by at most one fault and that has come already.
+pub spec fn Critical.ticks_owed(self) -> Int {
+  runs = if @hits.on_job == 0 { 2 } else { 3 }
+  if @ballot.is_open { (runs - @ballot.runs) * @task.timing.cost - @used } else { 0 }
+}
+
+pub spec fn Critical.load(self) -> Load {
+  Load { timing: @task.timing, next_release: @next_release(), left: @ticks_owed() }
 }
 
 pub spec fn Critical.right_output(self) -> [u8] { @task.right_output(@input) }
