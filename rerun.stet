@@ -96,6 +96,9 @@ pub type Kernel {
       and every rank, task in @critical { @schedule.loads[rank] == task.load() }
   }
 
+  // An open job's input is what the board gave for it.
+  claim every method { @has_inputs_since(old self) }
+
   // The board hears of each job once, as it ends, and a job that has ended stays that way.
   claim every method {
     every job: Job {
@@ -158,15 +161,44 @@ pub fn Kernel.run_until(edit self, end: Ticks) uses Board {
   require end >= @now
   claim @now == end
 
+  // The promise. While faults are spaced as declared, what's published is what the job's input
+  // gives, and comes within the task's response time.
+  claim before Board.publish(job, at, output) {
+    if (old self).has_spaced_faults() {
+      (old @plan).is_in_time(job, at) and any input: List<u8> {
+        (old self).is_input(job, input)
+          and output == (old @plan).tasks[job.task].right_output(input)
+      }
+    }
+  }
+
+  // A job is then only withheld if it's over its own cost, and every job ends in time.
+  claim before Board.withhold(job, _, _) {
+    if (old self).has_spaced_faults() {
+      (old @plan).releases(job) and any input: List<u8> {
+        task = (old @plan).tasks[job.task]
+        (old self).is_input(job, input) and task.ticks_for(input) > task.timing.cost
+      }
+    }
+  }
+
+  claim every job: Job {
+    if @has_spaced_faults()
+        and @plan.releases(job)
+        and job.released + @plan.response_times[job.task] <= end {
+      @has_ended(job)
+    }
+  } by {
+    if @plan.releases(job) { earlier_jobs_have_ended(@task_of(job), job) }
+  }
+
   // In any storm, each job whose deadline has passed has been published or withheld.
   claim every job: Job {
     if @plan.releases(job) and job.released + @plan.tasks[job.task].timing.deadline < end {
       @has_ended(job)
     }
   } by {
-    if @plan.releases(job) {
-      earlier_jobs_have_ended(@critical[@plan.rank_of(job.task)], job)
-    }
+    if @plan.releases(job) { earlier_jobs_have_ended(@task_of(job), job) }
   }
 
   claim never uses Board.publish except [Ballot.cast]
@@ -175,11 +207,13 @@ pub fn Kernel.run_until(edit self, end: Ticks) uses Board {
 
   spec start = self
   while @now < end {
+    invariant @has_inputs_since(start)
     invariant every job: Job {
       Int(@has_ended(job)) == Int(start.has_ended(job)) + endings(job)
     }
 
     while @timers.due(@now) is some(slot) {
+      invariant @has_inputs_since(start)
       invariant every job: Job {
         Int(@has_ended(job)) == Int(start.has_ended(job)) + endings(job)
       }
@@ -188,6 +222,7 @@ pub fn Kernel.run_until(edit self, end: Ticks) uses Board {
     }
 
     while @faults.is_due(@now) {
+      invariant @has_inputs_since(start)
       invariant every job: Job {
         Int(@has_ended(job)) == Int(start.has_ended(job)) + endings(job)
       }
@@ -219,6 +254,24 @@ fn Kernel.dispatch(edit self, limit: Span) {
     (old self).is_most_urgent(rank) or identical(@critical[rank], (old @critical)[rank])
   }
 
+  claim before Board.publish(job, at, output) {
+    if old @report.faults_too_close == 0 {
+      (old @plan).is_in_time(job, at)
+        and (old self).task_of(job).ballot.is_open
+        and (old self).task_of(job).ballot.job == job
+        and output == (old self).task_of(job).right_output()
+    }
+  }
+
+  claim before Board.withhold(job, _, _) {
+    if old @report.faults_too_close == 0 {
+      (old @plan).releases(job)
+        and (old self).task_of(job).ballot.is_open
+        and (old self).task_of(job).ballot.job == job
+        and (old self).task_of(job).is_over_cost()
+    }
+  }
+
   claim before Kernel.run_critical(_, rank, _) { (old self).is_most_urgent(rank) }
 
   if @ready_critical.first() is some(rank) {
@@ -235,6 +288,7 @@ fn Kernel.dispatch(edit self, limit: Span) {
 // A job that's still open at its task's alarm has reached its deadline.
 fn Kernel.wake_critical(edit self, rank: Size) {
   proved require rank < @critical.size, @timers.is_next(rank), @timers.alarm_at(rank) <= @now
+  claim if old @report.faults_too_close == 0 { Board.withhold never called }
 
   spec was = self
   is_release = @timers.rearm(rank)
@@ -352,7 +406,28 @@ fn Kernel.run_optional(edit self, rank: Size, limit: Span) {
 }
 
 spec fn Kernel.has_ended(self, job: Job) -> Bool {
-  job.task < @critical.size and @critical[@plan.rank_of(job.task)].has_ended(job)
+  job.task < @critical.size and @task_of(job).has_ended(job)
+}
+
+spec fn Kernel.task_of(self, job: Job) -> Critical {
+  require job.task < @critical.size
+
+  @critical[@plan.rank_of(job.task)]
+}
+
+// Whether this is what the board gave as the job's input, either in this call or in an earlier one
+// that left the job open. `self` is the kernel as this call found it.
+spec fn Kernel.is_input(self, job: Job, input: [u8]) -> Bool {
+  (any Board.read_input(asked, given) returned _ { asked == job and given == input })
+    or any task in @critical {
+      task.ballot.is_open and task.ballot.job == job and task.input == input
+    }
+}
+
+spec fn Kernel.has_inputs_since(self, start: Kernel) -> Bool {
+  every task in @critical {
+    if task.ballot.is_open { start.is_input(task.ballot.job, task.input) }
+  }
 }
 
 spec fn Kernel.is_most_urgent(self, rank: Int) -> Bool {
