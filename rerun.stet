@@ -100,11 +100,14 @@ pub type Kernel {
   claim every method { @has_inputs_since(old self) }
 
   // The board hears of each job once, as it ends, and a job that has ended stays that way.
-  claim every method {
-    every job: Job {
-      Int(@has_ended(job)) == Int((old self).has_ended(job)) + endings(job)
-    }
-  }
+  claim every method { @has_told_endings_since(old self) }
+
+  // The report counts each job that the board hears of, and each tick once.
+  claim every method { @has_counted_since(old self) }
+  claim @report.critical_ticks + @report.optional_ticks + @report.idle_ticks == @now
+  claim @report.optional_ticks >= 0 and @report.idle_ticks >= 0
+  claim 0 <= @report.third_run_ticks <= @report.critical_ticks
+  claim 0 <= @report.displaced_ticks <= @report.critical_ticks and @fault_free_backlog >= 0
 
   claim every method { identical(@plan, old @plan) }
 
@@ -119,7 +122,7 @@ pub type Kernel {
 
 // Optional tasks need no admission. They share what time is left, and an earlier one goes first.
 pub fn Kernel.new(plan: Plan, optional: [Timing] = []) -> Kernel {
-  claim identical(result.plan, plan), result.faults.injected.is_empty()
+  claim identical(result.plan, plan), result.faults.injected.is_empty(), result.report == Report {}
   claim every job: Job { not result.has_ended(job) }
 
   critical = plan.ranking.map(position => Critical.new(position, plan.tasks[position]))
@@ -208,24 +211,18 @@ pub fn Kernel.run_until(edit self, end: Ticks) uses Board {
   spec start = self
   while @now < end {
     invariant @has_inputs_since(start)
-    invariant every job: Job {
-      Int(@has_ended(job)) == Int(start.has_ended(job)) + endings(job)
-    }
+    invariant @has_told_endings_since(start) and @has_counted_since(start)
 
     while @timers.due(@now) is some(slot) {
       invariant @has_inputs_since(start)
-      invariant every job: Job {
-        Int(@has_ended(job)) == Int(start.has_ended(job)) + endings(job)
-      }
+      invariant @has_told_endings_since(start) and @has_counted_since(start)
 
       if slot < @critical.size { @wake_critical(slot) } else { @wake_optional(slot) }
     }
 
     while @faults.is_due(@now) {
       invariant @has_inputs_since(start)
-      invariant every job: Job {
-        Int(@has_ended(job)) == Int(start.has_ended(job)) + endings(job)
-      }
+      invariant @has_told_endings_since(start) and @has_counted_since(start)
 
       @strike()
     }
@@ -428,6 +425,19 @@ spec fn Kernel.has_inputs_since(self, start: Kernel) -> Bool {
   every task in @critical {
     if task.ballot.is_open { start.is_input(task.ballot.job, task.input) }
   }
+}
+
+spec fn Kernel.has_told_endings_since(self, start: Kernel) -> Bool {
+  every job: Job {
+    Int(@has_ended(job)) == Int(start.has_ended(job)) + endings(job)
+  }
+}
+
+spec fn Kernel.has_counted_since(self, start: Kernel) -> Bool {
+  @report.released == start.report.released + Board.read_input.calls.size
+    and @report.published == start.report.published + Board.publish.calls.size
+    and @report.withheld_no_match + @report.withheld_late
+      == start.report.withheld_no_match + start.report.withheld_late + Board.withhold.calls.size
 }
 
 spec fn Kernel.is_most_urgent(self, rank: Int) -> Bool {

@@ -133,6 +133,8 @@ pub fn Critical.advance(edit self, ticks: Ticks, until: Ticks) -> Verdict? {
   require @ballot.is_open, ticks <= @ticks_left()
   claim @input == old @input, @hits.on_job == old @hits.on_job
   claim @ballot.job == old @ballot.job, @ballot.is_open == (result is none or result == :run_again)
+  claim Board.publish.calls.size == Int(result == :published)
+  claim Board.withhold.calls.size == Int(result == :withheld)
   claim @ticks_owed() <= (old self).ticks_owed() - ticks
 
   // Unless a fault hit this very run, the ballot is handed what the saved input gives.
@@ -169,6 +171,7 @@ pub fn Critical.advance(edit self, ticks: Ticks, until: Ticks) -> Verdict? {
 
 pub fn Critical.expire(edit self, now: Ticks) {
   claim not @ballot.is_open, @ballot.job == old @ballot.job, @input == old @input
+  claim Board.withhold.calls.size == 1
 
   @ballot.expire(now)
 }
