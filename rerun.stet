@@ -16,6 +16,9 @@ import ./src/task as tasks
 import ./src/time
 import ./src/timers { Timers }
 
+// A panic would miss every deadline at once.
+must only panic explicitly
+
 pub type Ticks = time.Ticks
 pub type Span = time.Span
 pub type Timing = tasks.Timing
@@ -110,6 +113,9 @@ pub type Kernel {
   claim 0 <= @report.displaced_ticks <= @report.critical_ticks and @fault_free_backlog >= 0
 
   claim every method { identical(@plan, old @plan) }
+
+  claim @ready_critical.capacity() >= @critical.size
+    and @ready_optional.capacity() >= @optional.size
 
   // A task is marked as ready exactly while it has an open job.
   claim every rank: Size {
@@ -299,7 +305,8 @@ fn Kernel.wake_critical(edit self, rank: Size) {
   if is_release {
     task.release(@now)
     @ready_critical.add(rank)
-    @fault_free_backlog += task.fault_free_ticks()
+    @fault_free_backlog = @fault_free_backlog.checked_add(task.fault_free_ticks())
+      else panic("admission keeps the backlog within the longest response time")
     @report.released += 1
     if task.is_over_cost() { @report.over_cost += 1 }
     @schedule = proof_only(@schedule.after_release(rank, @now))
@@ -312,7 +319,7 @@ fn Kernel.wake_critical(edit self, rank: Size) {
 }
 
 fn Kernel.wake_optional(edit self, slot: Size) {
-  proved require slot >= @critical.size, @timers.is_next(slot)
+  proved require slot >= @critical.size, @timers.is_next(slot), @timers.alarm_at(slot) <= @now
 
   is_release = @timers.rearm(slot)
   rank = slot - @critical.size
@@ -353,6 +360,7 @@ fn Kernel.strike(edit self) {
 
 fn Kernel.run_critical(edit self, rank: Size, limit: Span) {
   proved require @is_most_urgent(rank), @is_quiet_for(limit)
+  claim old @now < @now <= old @now + limit
 
   spec was = self
   ticks = Span(min(limit, @critical[rank].ticks_left()))
@@ -388,6 +396,8 @@ fn Kernel.run_critical(edit self, rank: Size, limit: Span) {
 
 fn Kernel.run_optional(edit self, rank: Size, limit: Span) {
   proved require @is_quiet_for(limit), every task in @critical { not task.ballot.is_open }
+  proved require @ready_optional.has(rank)
+  claim old @now < @now <= old @now + limit
 
   ticks = Span(min(limit, @optional[rank].ticks_left))
   proof schedule.idle_is_on_time(@schedule, @now + ticks, @next_fault())
@@ -447,7 +457,8 @@ spec fn Kernel.is_most_urgent(self, rank: Int) -> Bool {
 }
 
 spec fn Kernel.is_quiet_for(self, ticks: Int) -> Bool {
-  @faults.is_quiet_before(@now + ticks)
+  @now + ticks <= time.max_ticks
+    and @faults.is_quiet_before(@now + ticks)
     and every rank in 0..@critical.size { @now + ticks <= @timers.alarm_at(rank) }
 }
 
@@ -459,6 +470,8 @@ spec fn Kernel.next_fault(self) -> Int {
 spec fn Kernel.has_spaced_faults(self) -> Bool { are_spaced(@faults.injected, @plan.fault_spacing) }
 
 fn pass_time(edit now: Ticks, edit backlog: Int, ticks: Span) {
+  proved require now + ticks <= time.max_ticks, backlog >= 0
+
   now += ticks
   backlog = max(backlog - ticks, 0)
 }

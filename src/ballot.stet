@@ -18,6 +18,7 @@ pub type Ballot {
   second: List<u8>,
 }
   claim @first.size == @second.size
+  claim every pub method { @output_size() == (old self).output_size() }
   claim 0 <= @held_count <= @runs <= 3
   claim if @is_open { @runs <= 2 }
 
@@ -29,7 +30,7 @@ pub type Ballot {
   }
 
 pub fn Ballot.new(task: Size, output_size: Size) -> Ballot {
-  claim not result.is_open
+  claim not result.is_open, result.output_size() == output_size
 
   Ballot {
     job: Job { task, number: 0, released: 0 },
@@ -130,6 +131,8 @@ pub fn Ballot.expire(edit self, now: Ticks) {
   @is_open = false
   Board.withhold(@job, now, :late)
 }
+
+pub spec fn Ballot.output_size(self) -> Int { @first.size }
 
 // How many times the board has been told that this job was published or withheld.
 pub spec fn endings(job: Job) -> Int {

@@ -21,6 +21,7 @@ pub type Critical {
   pub readonly hits: ProofOnly<Hits> = proof_only(Hits {}),
 }
   claim @input.size == @task.input_size and @output.size == @task.output_size
+  claim @ballot.output_size() == @task.output_size
   claim 0 <= @hits.on_run <= @hits.on_job
 
   // Jobs are released a period apart, from the task's offset.
@@ -78,7 +79,7 @@ pub fn Critical.new(position: Size, take task: CriticalTask) -> Critical {
 
 // Saves the next job's input, and sets up its first run.
 pub fn Critical.release(edit self, now: Ticks) {
-  proved require now == @next_release()
+  proved require not @ballot.is_open, now == @next_release()
   claim @ballot.is_open,
     @ballot.job.released == now,
     @ballot.job.number == old @ballot.job.number + 1
@@ -170,6 +171,7 @@ pub fn Critical.advance(edit self, ticks: Ticks, until: Ticks) -> Verdict? {
 }
 
 pub fn Critical.expire(edit self, now: Ticks) {
+  proved require @ballot.is_open
   claim not @ballot.is_open, @ballot.job == old @ballot.job, @input == old @input
   claim Board.withhold.calls.size == 1
 

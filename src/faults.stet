@@ -32,6 +32,7 @@ pub fn Faults.add(edit self, fault: Fault) {
 // Returns the time of the next fault, or `limit` if that's sooner.
 pub fn Faults.quiet_until(self, limit: Ticks) -> Ticks {
   claim result <= limit and @is_quiet_before(result)
+  claim result == limit or not @is_quiet_before(result + 1)
 
   proof heap_root_is_minimum(@queue.items(), is_sooner)
   if @queue.peek() is some(fault) { min(fault.at, limit) } else { limit }

@@ -13,7 +13,8 @@ pub fn Optional.is_open(self) -> Bool { @ticks_left > 0 }
 pub fn Optional.release(edit self, now: Ticks) {
   require not @is_open()
 
-  @job = Job { task: @job.task, number: @job.number + 1, released: now }
+  @job.number += 1
+  @job.released = now
   @ticks_left = @cost
 }
 
@@ -26,6 +27,7 @@ pub fn Optional.advance(edit self, ticks: Span, until: Ticks) {
 
 pub fn Optional.expire(edit self, now: Ticks) {
   require @is_open()
+  claim not @is_open()
 
   @ticks_left = 0
   Board.end_optional(@job, now, :dropped)

@@ -31,7 +31,9 @@ pub data Report {
   displaced_ticks: Int = 0,
 }
 
-pub fn Report.withheld(self) -> Int { @withheld_no_match + @withheld_late }
+pub fn Report.withheld(self) -> Int {
+  @withheld_no_match.checked_add(@withheld_late) else panic("each withheld job was once released")
+}
 
 Report is Shown {
   fn text(self) -> Text {

@@ -48,6 +48,7 @@ pub fn Timers.new(timings: [Timing]) -> Timers {
 // Returns the time of the next alarm, or `limit` if that's sooner.
 pub fn Timers.quiet_until(self, limit: Ticks) -> Int {
   claim result <= limit, every slot in 0..@cycles.size { result <= @alarm_at(slot) }
+  claim result == limit or any slot in 0..@cycles.size { result == @alarm_at(slot) }
 
   proof first_is_soonest(self)
   if @queue.peek() is some(timer) { min(timer.at, limit) } else { limit }
@@ -68,7 +69,7 @@ pub fn Timers.due(self, now: Ticks) -> Size? {
 
 // Sets the timer of the slot whose alarm is next again. Returns whether that alarm was a release.
 pub fn Timers.rearm(edit self, slot: Size) -> Bool {
-  proved require @is_next(slot)
+  proved require @is_next(slot), @alarm_at(slot) <= time.max_ticks
   spec was = (old @cycles)[slot]
 
   claim result == ((old self).alarm_at(slot) == was.next_release)
