@@ -353,14 +353,13 @@ fn Kernel.strike(edit self) {
       schedule.fault_is_on_time(was.schedule, rank, @now, was.next_fault(), @fault_spacing)
       schedule.open_jobs_have_time(@schedule, @now, @now + @fault_spacing)
     }
-  } else {
-    proof schedule.idle_is_on_time(@schedule, @now, @now + @fault_spacing)
   }
 }
 
 fn Kernel.run_critical(edit self, rank: Size, limit: Span) {
   proved require @is_most_urgent(rank), @is_quiet_for(limit)
   claim old @now < @now <= old @now + limit
+  claim every other, task in old @critical { other == rank or identical(@critical[other], task) }
 
   spec was = self
   ticks = Span(min(limit, @critical[rank].ticks_left()))
@@ -397,10 +396,9 @@ fn Kernel.run_critical(edit self, rank: Size, limit: Span) {
 fn Kernel.run_optional(edit self, rank: Size, limit: Span) {
   proved require @is_quiet_for(limit), every task in @critical { not task.ballot.is_open }
   proved require @ready_optional.has(rank)
-  claim old @now < @now <= old @now + limit
+  claim old @now < @now <= old @now + limit, identical(@critical, old @critical)
 
   ticks = Span(min(limit, @optional[rank].ticks_left))
-  proof schedule.idle_is_on_time(@schedule, @now + ticks, @next_fault())
   pass_time(edit @now, edit @fault_free_backlog, ticks)
   @report.optional_ticks += ticks
 

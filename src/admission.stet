@@ -84,13 +84,9 @@ pub fn Plan.admit(tasks: [CriticalTask], fault_spacing: Span) -> Plan fails Refu
   var response_times = List.filled(tasks.size, Span(1)), previous: Span = 1
   for rank, position in ranking {
     invariant if rank == 0 { previous == 1 } else { needs_more_than(ranked[..rank], previous - 1) }
-    invariant every done in 0..rank {
-      needs_more_than(ranked[..done + 1], response_times[ranking[done]] - 1)
-    }
 
-    prove needs_more_than(ranked[..rank + 1], previous - 1) by {
-      if rank > 0 { more_tasks_need_more(ranked[..rank + 1], previous - 1) }
-    }
+    // One more task never makes room, so the search can start where the last one ended.
+    prove needs_more_than(ranked[..rank + 1], previous - 1)
 
     response = response_time(ranked[..rank + 1], previous) else fail :may_miss_deadline(position)
     if response > fault_spacing { fail :may_meet_two_faults(position) }
@@ -129,8 +125,6 @@ fn response_time(level: [Timing], at_least: Span) -> Span? {
   reserve = longest_run(level)
   var window = at_least
   loop {
-    invariant at_least <= window <= deadline
-
     // A longer window never holds less work, so jumping to `needed` skips none that has room.
     invariant every shorter: Span {
       if at_least <= shorter < window { not has_room(level, shorter) }
@@ -243,15 +237,6 @@ spec fn task_needs_more_than(
     if position == task {
       needs_more_than(timings_of(tasks, ranking)[..rank + 1], ticks)
     }
-  }
-}
-
-proof fn more_tasks_need_more(level: [Timing], ticks: Int) {
-  require level.size > 0, needs_more_than(level[..level.size - 1], ticks)
-  claim needs_more_than(level, ticks)
-
-  prove every window: Span {
-    two_runs(level[..level.size - 1], window) <= two_runs(level, window)
   }
 }
 

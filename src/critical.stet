@@ -65,6 +65,7 @@ pub type Critical {
     @ballot.holds(@task.right_output(@input))
   }
 
+  // The time that the schedule sets aside for a job covers the run that's under way.
   claim if @ballot.is_open { @ticks_owed() >= @ticks_left() }
 
 // How many faults have hit the current job, and how many of them hit the run that's under way.

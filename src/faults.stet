@@ -34,14 +34,12 @@ pub fn Faults.quiet_until(self, limit: Ticks) -> Ticks {
   claim result <= limit and @is_quiet_before(result)
   claim result == limit or not @is_quiet_before(result + 1)
 
-  proof heap_root_is_minimum(@queue.items(), is_sooner)
   if @queue.peek() is some(fault) { min(fault.at, limit) } else { limit }
 }
 
 pub fn Faults.is_due(self, now: Ticks) -> Bool {
   claim result == not @is_quiet_before(now + 1)
 
-  proof heap_root_is_minimum(@queue.items(), is_sooner)
   @queue.peek() is some(fault) and fault.at <= now
 }
 
@@ -75,7 +73,4 @@ spec fn are_apart(a: Fault, b: Fault, spacing: Int) -> Bool {
 
 pub proof fn struck_faults_are_spaced(faults: Faults, spacing: Int) {
   claim if are_spaced(faults.injected, spacing) { are_spaced(faults.struck, spacing) }
-
-  all = faults.struck + faults.queue.items()
-  permutation_all_pairs(all, faults.injected, (a, b) => are_apart(a, b, spacing))
 }

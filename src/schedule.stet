@@ -93,11 +93,10 @@ pub proof fn open_jobs_have_time(schedule: Schedule, now: Int, next_fault: Int) 
     if load.left > 0 {
       now + load.left <= load.released() + schedule.response_times[rank]
     }
-  } by {
-    work_includes(schedule.loads[..rank + 1], rank, schedule.window_ends[rank])
   }
 }
 
+// A level that was idle gets its room from admission, and one that was busy keeps what it had.
 pub proof fn release_is_on_time(schedule: Schedule, rank: Int, now: Int, next_fault: Int) {
   require schedule.is_on_time(now, next_fault), 0 <= rank < schedule.loads.size
   require schedule.loads[rank].left == 0, schedule.loads[rank].next_release == now
@@ -117,21 +116,16 @@ pub proof fn release_is_on_time(schedule: Schedule, rank: Int, now: Int, next_fa
     end = after.window_ends[level]
     if schedule.is_busy(level) {
       prove schedule.fits(level, now, next_fault)
-      prove every each in 0..level + 1 { schedule.loads[each].left <= work_before(loads, end) } by {
-        work_includes(loads, each, end)
-      }
+      prove every each in 0..level + 1 { schedule.loads[each].left <= work_before(loads, end) }
     } else {
       idle_level_has_room(loads, now, schedule.response_times[level])
-      prove loads.map(load => load.timing) == schedule.loads.map(load => load.timing)[..level + 1]
-      prove every each in 0..level + 1 {
-        work_before(loads, end) + loads[each].timing.cost <= end - now
-      }
     }
 
-    prove now < end
     release_moves_work(schedule.loads[rank], after.loads[rank], end)
     replacing_changes_work(schedule.loads, rank, after.loads[rank], level, end)
-    prove work_before(after.loads[..level + 1], end) == work_before(loads, end)
+
+    // The new job is inside the window, so it was counted already.
+    prove now < end and work_before(after.loads[..level + 1], end) == work_before(loads, end)
   }
 }
 
@@ -157,8 +151,6 @@ pub proof fn fault_is_on_time(
     if after.is_busy(level) { after.fits(level, now, now + spacing) }
   } by {
     end = schedule.window_ends[level]
-    prove schedule.is_busy(level) and schedule.fits(level, now, next_fault)
-    if rank <= level { work_includes(schedule.loads[..level + 1], rank, end) }
     replacing_changes_work(schedule.loads, rank, after.loads[rank], level, end)
   }
 }
@@ -181,7 +173,6 @@ pub proof fn run_is_on_time(
   prove every level in 0..schedule.loads.size {
     if after.is_busy(level) { after.fits(level, now + ticks, next_fault) }
   } by {
-    prove rank <= level and schedule.is_busy(level) and schedule.fits(level, now, next_fault)
     replacing_changes_work(
       schedule.loads,
       rank,
@@ -192,11 +183,6 @@ pub proof fn run_is_on_time(
   }
 }
 
-proof fn work_includes(level: [Load], rank: Int, end: Int) {
-  require 0 <= rank < level.size, every load in level { load.left >= 0 }
-  claim level[rank].left <= work_before(level, end)
-}
-
 proof fn replacing_changes_work(loads: [Load], rank: Int, load: Load, level: Int, end: Int) {
   require 0 <= rank < loads.size, 0 <= level < loads.size
 
@@ -205,12 +191,6 @@ proof fn replacing_changes_work(loads: [Load], rank: Int, load: Load, level: Int
 
   claim work_before(loads.with_item_at(rank, load)[..level + 1], end)
     == work_before(loads[..level + 1], end) + if rank <= level { change } else { 0 }
-
-  if rank <= level {
-    prove loads.with_item_at(rank, load)[..level + 1] == loads[..level + 1].with_item_at(rank, load)
-  } else {
-    prove loads.with_item_at(rank, load)[..level + 1] == loads[..level + 1]
-  }
 }
 
 proof fn release_moves_work(before: Load, after: Load, end: Int) {

@@ -19,13 +19,15 @@ pub data CriticalTask {
   run_time: (fn([u8]) -> Span)? = none,
 }
 
-// What a run that no fault touches makes of this input.
+// What a run that no fault touches makes of this input. Only claims call this. Keep it apart from
+// the kernel's own code, which they compare with it.
 pub fn CriticalTask.right_output(self, input: [u8]) -> List<u8> {
   var output = List.filled(@output_size, u8(0))
   @compute(input, edit output)
   output
 }
 
+// How long a run that no fault touches needs for this input.
 pub spec fn CriticalTask.ticks_for(self, input: [u8]) -> Int {
   if @run_time is some(measure) { measure(input) } else { @timing.cost }
 }

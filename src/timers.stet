@@ -50,7 +50,6 @@ pub fn Timers.quiet_until(self, limit: Ticks) -> Int {
   claim result <= limit, every slot in 0..@cycles.size { result <= @alarm_at(slot) }
   claim result == limit or any slot in 0..@cycles.size { result == @alarm_at(slot) }
 
-  proof first_is_soonest(self)
   if @queue.peek() is some(timer) { min(timer.at, limit) } else { limit }
 }
 
@@ -62,7 +61,6 @@ pub fn Timers.due(self, now: Ticks) -> Size? {
     every slot in 0..@cycles.size { now < @alarm_at(slot) }
   }
 
-  proof first_is_soonest(self)
   Timer { at, slot } = try @queue.peek()
   if at > now { none } else { slot }
 }
@@ -91,7 +89,6 @@ pub inline fn Timers.rearm(edit self, slot: Size) -> Bool {
     slot,
   }
 
-  proof replacing_keeps_permutation(@queue.items(), @by_slot, slot, next)
   @queue.replace_first(next, is_sooner)
   @by_slot = proof_only(@by_slot.with_item_at(slot, next))
   is_release
@@ -103,18 +100,4 @@ pub spec fn Timers.alarm_at(self, slot: Int) -> Int { @by_slot.get(slot)?.at els
 
 pub spec fn Timers.is_next(self, slot: Int) -> Bool {
   0 <= slot < @cycles.size and @queue.items().first() == @by_slot[slot]
-}
-
-proof fn first_is_soonest(timers: Timers) {
-  claim timers.queue.items().size == timers.cycles.size
-  claim if timers.queue.items().first() is some(first) {
-    timers.is_next(first.slot) and every timer in timers.by_slot { first.at <= timer.at }
-  }
-
-  heap_root_is_minimum(timers.queue.items(), is_sooner)
-}
-
-proof fn replacing_keeps_permutation(queue: [Timer], by_slot: [Timer], slot: Size, next: Timer) {
-  require is_permutation(queue, by_slot), slot < by_slot.size, queue.first() == by_slot[slot]
-  claim is_permutation(queue.with_item_at(0, next), by_slot.with_item_at(slot, next))
 }
