@@ -16,7 +16,7 @@
 2. A job publishes at most once.
 3. Every run of a job starts from the same saved inputs.
 4. An admitted critical job publishes the right output by its deadline, while costs and fault
-   spacing stay as declared.
+   spacing stay as declared. A job that's over its cost harms no other job.
 5. Optional work never delays a deciding run, or any other critical run.
 6. Time that critical work doesn't need goes to optional work.
 7. No critical job is lost silently: one that doesn't publish is reported as withheld.

@@ -82,22 +82,53 @@ The kernel makes its buffers once, and skips from event to event. With 16-byte b
 its runs take about 50 ns among 64 tasks, and 125 ns among 10,000 (test/long_flight.stet).
 
 ## What's proved
-- A ballot, which holds a job's outputs, publishes exactly when a run's output matches an earlier
-  one of the same job, byte for byte. It then closes, and opens again only for a later job. Nothing
-  else in the kernel publishes. That it's closed to further runs is checked on every call.
-- Neither a fault nor a rerun changes a job's saved input.
+**The promise.** If every two faults that you inject are at least the plan's spacing apart, each
+critical job whose run time is within its cost is published, within its task's response time and so
+by its deadline. The output is what `compute` makes of the input that the board gave for that job.
+That holds whatever optional work there is, and even if other jobs are over their cost. The claims
+are on `Kernel.run_until`, and src/schedule.stet has the reason that admission's room is enough.
+
+**With any faults at all:**
+- An output is published exactly when a run's output matches an earlier one of the same job, byte
+  for byte.
+- Each critical job is released on time. Once the kernel has run past its deadline, it has ended in
+  exactly one output or one withholding.
+- A job's input has its declared size, starts as zeros, and is read once. Neither a fault nor a
+  rerun changes it. A run that no fault hits hands the ballot what `compute` makes of it.
+- Ranks follow deadlines, with ties in the order of the list, and only the most urgent open job runs.
 - While any critical job is open, for any of its runs, no time goes to optional work or to idling.
   Otherwise the processor idles only if no optional job is waiting.
-- Every admitted task has a window with the room that's described above.
+- The report's counts of released, published and withheld jobs equal the calls that the board got,
+  and its critical, optional and idle ticks add up to the time that has passed. It counts each
+  fault once, in its own tick, and counts none as too close if all are spaced as declared.
+
+**Admission** gives each task the shortest window with the room that's described above. It refuses
+a task only if no such window fits within the deadline or the spacing, whichever the refusal names.
+
+**Where the proofs stop:**
+- They're about the simulation. A fault reaches only the run that holds the processor, and switching
+  tasks takes no time.
+- They don't say that `run_until` returns. Your `compute`, `run_time` and board could panic or loop,
+  and that the kernel's own loops end is only tested.
+- No index, sum or precondition inside the kernel can fail, apart from those that are listed under
+  "Checked as it runs".
+
+Your own `stet prove` goes over the kernel's inner claims again, which takes a few seconds once.
 
 ## What's only tested
-- That this room is enough: admitted jobs publish the right output by their deadlines, while costs
-  and fault spacing stay as declared. It's tried on random and on small, tightly packed task sets.
-- That admission is exact. One fault can reach each response time, and can make a task that's
-  refused for its deadline miss it.
-- That the ballot is handed what each run computed, that jobs are released on time and run in order
-  of priority, and that each one ends in just one output or withholding.
-- Every number in the report. The whole kernel is compared with a tick-by-tick model, in tests/.
+The whole kernel is compared with a tick-by-tick model, in tests/, on tasks whose buffers differ in
+size and whose run times depend on their inputs. That and the plain tests cover:
+- That a run takes all of its run time, and that a fault does the damage that it names.
+- When optional jobs are released, finished and dropped, and in what order they run.
+- The rest of the report: corrections, jobs over cost, which reason a job was withheld for, how many
+  faults came too close, optional jobs, and third-run and displaced ticks. Also `withheld()`, and the
+  text of the report and of a refusal.
+- That admission's room is really needed. One fault can reach each response time, and can make a
+  task that's refused for its deadline miss it.
 
+## Checked as it runs
 A deadline beyond its period, a time beyond 2^60, a fault in the past, or running backward is the
 caller's mistake, and panics.
+
+The kernel would also panic if a count or the backlog behind "displaced" passed 2^63, or if it found
+no timer or fault where it has just seen one. None of those should be able to happen.
