@@ -29,8 +29,9 @@ pub type Fault = faults.Fault
 pub type Damage = faults.Damage
 pub type Report = reports.Report
 
-// Shares one simulated processor among the tasks, by fixed priorities with preemption.
-pub type Kernel {
+// Shares one simulated processor among the tasks, by fixed priorities with preemption. It's
+// unique, since a copy would publish the same jobs again.
+pub unique type Kernel {
   // The first tick that hasn't been run.
   pub readonly now: Ticks = 0,
   pub readonly report: Report = Report {},

@@ -6,8 +6,9 @@ must only panic explicitly
 
 pub type Verdict = run_again | published | withheld
 
-// One task's ballot, which each of its jobs uses in turn.
-pub type Ballot {
+// One task's ballot, which each of its jobs uses in turn. It's unique, since a copy could publish
+// the open job again.
+pub unique type Ballot {
   pub readonly job: Job,
   pub readonly is_open: Bool = false,
   // How many of the job's runs have ended, whether they finished or were stopped.
