@@ -31,6 +31,13 @@ test "a job that two faults could reach is refused, however far off its deadline
   expect Plan.admit([task(1000, 1000, 3)], 8) fails :may_meet_two_faults(0)
 }
 
+test "a job that outlasts the fault spacing is refused at once, however full the processor is" {
+  // These leave one tick in every 3^16, so the long job would need some 10^17 ticks.
+  ladder = List.filled_by(16, step => task(3.pow(step + 1), 3.pow(step + 1), 1))
+  long = task(1 << 60, 1 << 60, 1 << 30)
+  expect Plan.admit(ladder + [long], 3.pow(16)) fails :may_meet_two_faults(16)
+}
+
 test "no tasks at all are admitted" { expect Plan.admit([], 1).ranking.is_empty() }
 
 test "the largest times don't overflow" {
