@@ -77,6 +77,10 @@ pub fn Plan.admit(tasks: [CriticalTask], fault_spacing: Span) -> Plan fails Refu
     task < tasks.size and task_needs_more_than(tasks, rank_by_deadline(tasks), task, fault_spacing)
   }
 
+  // However far off the deadlines are, it tries at most one window for each task and one for each
+  // tick of the spacing.
+  claim demand.calls.size <= tasks.size + fault_spacing
+
   ranking = rank_by_deadline(tasks)
   ranked = List.filled_by(ranking.size, rank => tasks[ranking[rank]].timing)
   prove ranked == timings_of(tasks, ranking)
