@@ -25,6 +25,8 @@
 - Tasks are periodic, and are admitted all together before the kernel starts.
 - A kernel can be moved but not copied. To try other faults, make a new one from the same plan, whose
   jobs are numbered from 1 again.
+- A task that fits neither its deadline nor the fault spacing is refused for the shorter of them, and
+  in a tie for its deadline.
 - Of two critical tasks with the same deadline, the earlier in the list goes first. Optional tasks
   go in the order of their list.
 - A task's cost includes comparing its outputs. Switching tasks takes no time.

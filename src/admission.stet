@@ -88,12 +88,21 @@ pub fn Plan.admit(tasks: [CriticalTask], fault_spacing: Span) -> Plan fails Refu
   var response_times = List.filled(tasks.size, Span(1)), previous: Span = 1
   for rank, position in ranking {
     invariant if rank == 0 { previous == 1 } else { needs_more_than(ranked[..rank], previous - 1) }
+    invariant previous <= fault_spacing and demand.calls.size < rank + previous
+    invariant every done in 0..rank {
+      window = response_times[ranking[done]]
+      window <= min(ranked[done].deadline, fault_spacing) and has_room(ranked[..done + 1], window)
+    }
 
     // One more task never makes room, so the search can start where the last one ended.
     prove needs_more_than(ranked[..rank + 1], previous - 1)
 
-    response = response_time(ranked[..rank + 1], previous) else fail :may_miss_deadline(position)
-    if response > fault_spacing { fail :may_meet_two_faults(position) }
+    deadline = ranked[rank].deadline
+    response = response_time(ranked[..rank + 1], previous, min(deadline, fault_spacing)) else {
+      if deadline <= fault_spacing { fail :may_miss_deadline(position) }
+      fail :may_meet_two_faults(position)
+    }
+
     response_times[position] = response
     previous = response
   }
@@ -115,17 +124,15 @@ fn rank_by_deadline(tasks: [CriticalTask]) -> List<Size> {
 }
 
 // Returns the shortest window, of `at_least` ticks or more, that has room for these tasks. Returns
-// none if that would pass the last one's deadline.
-fn response_time(level: [Timing], at_least: Span) -> Span? {
-  require level.size > 0, at_least <= level[level.size - 1].deadline
-  spec limit = level[level.size - 1].deadline
-
+// none if that would pass the limit.
+fn response_time(level: [Timing], at_least: Span, limit: Span) -> Span? {
+  require level.size > 0, at_least <= limit
+  claim demand.calls.size <= (result else limit) - at_least + 1
   claim if result is some(window) { window <= limit and has_room(level, window) }
   claim every shorter: Span {
     if at_least <= shorter < (result else limit + 1) { not has_room(level, shorter) }
   }
 
-  deadline = level[level.size - 1].deadline
   reserve = longest_run(level)
   var window = at_least
   loop {
@@ -134,7 +141,8 @@ fn response_time(level: [Timing], at_least: Span) -> Span? {
       if at_least <= shorter < window { not has_room(level, shorter) }
     }
 
-    decreases deadline - window
+    invariant demand.calls.size <= window - at_least
+    decreases limit - window
 
     prove every longer: Span {
       if longer >= window { two_runs(level, window) <= two_runs(level, longer) }
@@ -142,7 +150,7 @@ fn response_time(level: [Timing], at_least: Span) -> Span? {
       longer_windows_hold_more(level, window, longer)
     }
 
-    needed = try demand(level, window, reserve, deadline)
+    needed = try demand(level, window, reserve, limit)
     if needed <= window { return window }
     window = needed
   }

@@ -31,6 +31,11 @@ test "a job that two faults could reach is refused, however far off its deadline
   expect Plan.admit([task(1000, 1000, 3)], 8) fails :may_meet_two_faults(0)
 }
 
+test "a task that fits neither limit is refused for the shorter, or in a tie for its deadline" {
+  expect Plan.admit([task(10, 7, 3)], each(7, 8)) fails :may_miss_deadline(0)
+  expect Plan.admit([task(10, 7, 3)], 6) fails :may_meet_two_faults(0)
+}
+
 test "a job that outlasts the fault spacing is refused at once, however full the processor is" {
   // These leave one tick in every 3^16, so the long job would need some 10^17 ticks.
   ladder = List.filled_by(16, step => task(3.pow(step + 1), 3.pow(step + 1), 1))
