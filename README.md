@@ -108,8 +108,7 @@ a task only if no such window fits within the deadline or the spacing, whichever
 **Where the proofs stop:**
 - They're about the simulation. A fault reaches only the run that holds the processor, and switching
   tasks takes no time.
-- They don't say that `run_until` returns. Your `compute`, `run_time` and board could panic or loop,
-  and that the kernel's own loops end is only tested.
+- The kernel's own loops end, but your `compute`, `run_time` and board could still panic or loop.
 - No index, sum or precondition inside the kernel can fail, apart from those that are listed under
   "Checked as it runs".
 

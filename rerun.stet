@@ -169,6 +169,7 @@ pub fn Kernel.inject(edit self, fault: Fault) {
 // so the length of a tick doesn't affect its speed.
 pub fn Kernel.run_until(edit self, end: Ticks) uses Board {
   require end >= @now
+  claim terminates
   claim @now == end
 
   // The promise. While faults are spaced as declared, what's published is what the job's input
@@ -219,10 +220,12 @@ pub fn Kernel.run_until(edit self, end: Ticks) uses Board {
   while @now < end {
     invariant @has_inputs_since(start)
     invariant @has_told_endings_since(start) and @has_counted_since(start)
+    decreases end - @now
 
     while @timers.due(@now) is some(slot) {
       invariant @has_inputs_since(start)
       invariant @has_told_endings_since(start) and @has_counted_since(start)
+      decreases @timers.lag(@now)
 
       if slot < @critical.size { @wake_critical(slot) } else { @wake_optional(slot) }
     }
@@ -230,6 +233,7 @@ pub fn Kernel.run_until(edit self, end: Ticks) uses Board {
     while @faults.is_due(@now) {
       invariant @has_inputs_since(start)
       invariant @has_told_endings_since(start) and @has_counted_since(start)
+      decreases @faults.waiting()
 
       @strike()
     }
@@ -293,6 +297,7 @@ fn Kernel.dispatch(edit self, limit: Span) {
 fn Kernel.wake_critical(edit self, rank: Size) {
   proved require rank < @critical.size, @timers.is_next(rank), @timers.alarm_at(rank) <= @now
   claim if old @report.faults_too_close == 0 { Board.withhold never called }
+  claim @timers.lag(@now) < (old @timers).lag(@now)
 
   spec was = self
   is_release = @timers.rearm(rank)
@@ -321,6 +326,7 @@ fn Kernel.wake_critical(edit self, rank: Size) {
 
 fn Kernel.wake_optional(edit self, slot: Size) {
   proved require slot >= @critical.size, @timers.is_next(slot), @timers.alarm_at(slot) <= @now
+  claim @timers.lag(@now) < (old @timers).lag(@now)
 
   is_release = @timers.rearm(slot)
   rank = slot - @critical.size
@@ -339,6 +345,7 @@ fn Kernel.wake_optional(edit self, slot: Size) {
 
 fn Kernel.strike(edit self) {
   proved require not @faults.is_quiet_before(@now + 1)
+  claim @faults.waiting() < (old @faults).waiting()
 
   spec was = self
   damage = @faults.take_due(@now).damage

@@ -60,6 +60,8 @@ pub spec fn Faults.is_quiet_before(self, time: Int) -> Bool {
   every fault in @queue.items() { time <= fault.at }
 }
 
+pub spec fn Faults.waiting(self) -> Int { @queue.items().size }
+
 // Whether every two of these faults are at least `spacing` ticks apart.
 pub spec fn are_spaced(faults: [Fault], spacing: Int) -> Bool {
   every later in 0..faults.size {

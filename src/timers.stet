@@ -80,6 +80,10 @@ pub inline fn Timers.rearm(edit self, slot: Size) -> Bool {
       or @cycles[other] == (old @cycles)[other] and @alarm_at(other) == (old self).alarm_at(other)
   }
 
+  claim every now: Ticks {
+    if (old self).alarm_at(slot) <= now { @lag(now) < (old self).lag(now) }
+  }
+
   at = @queue.peek()?.at else panic("each slot has a timer")
   edit cycle = @cycles[slot]
   is_release = at == cycle.next_release
@@ -97,6 +101,15 @@ pub inline fn Timers.rearm(edit self, slot: Size) -> Bool {
 fn is_sooner(a: Timer, b: Timer) -> Bool { a.at < b.at or a.at == b.at and a.slot < b.slot }
 
 pub spec fn Timers.alarm_at(self, slot: Int) -> Int { @by_slot.get(slot)?.at else 0 }
+
+// This falls with each alarm that's answered, since a timer is always set for later than it was.
+pub spec fn Timers.lag(self, now: Int) -> Int {
+  opaque
+
+  claim result >= 0
+
+  @by_slot.sum(timer => max(now + 1 - timer.at, 0))
+}
 
 pub spec fn Timers.is_next(self, slot: Int) -> Bool {
   0 <= slot < @cycles.size and @queue.items().first() == @by_slot[slot]
