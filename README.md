@@ -92,7 +92,8 @@ are on `Kernel.run_until`, and src/schedule.stet has the reason that admission's
 - An output is published exactly when a run's output matches an earlier one of the same job, byte
   for byte.
 - Each critical job is released on time. Once the kernel has run past its deadline, it has ended in
-  exactly one output or one withholding.
+  exactly one output or one withholding. Neither comes after the deadline, and a job is only
+  withheld as late at its deadline.
 - A job's input has its declared size, starts as zeros, and is read once. Neither a fault nor a
   rerun changes it. A run that no fault hits hands the ballot what `compute` makes of it.
 - Ranks follow deadlines, with ties in the order of the list, and only the most urgent open job runs.

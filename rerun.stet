@@ -212,6 +212,15 @@ pub fn Kernel.run_until(edit self, end: Ticks) uses Board {
     if @plan.releases(job) { earlier_jobs_have_ended(@task_of(job), job) }
   }
 
+  // In any storm, the board hears of a job by its deadline, and of a late one only then.
+  claim before Board.publish(job, at, _) { (old @plan).is_by_deadline(job, at) }
+  claim before Board.withhold(job, at, reason) {
+    (old @plan).is_by_deadline(job, at)
+      and if reason == :late {
+        at == job.released + (old @plan).tasks[job.task].timing.deadline
+      }
+  }
+
   claim never uses Board.publish except [Ballot.cast]
   claim never uses Board.read_input except [Critical.release]
   claim never uses Optional.advance except [Kernel.dispatch]
@@ -278,6 +287,11 @@ fn Kernel.dispatch(edit self, limit: Span) {
         and (old self).task_of(job).ballot.job == job
         and (old self).task_of(job).is_over_cost()
     }
+  }
+
+  claim before Board.publish(job, at, _) { (old @plan).is_by_deadline(job, at) }
+  claim before Board.withhold(job, at, reason) {
+    (old @plan).is_by_deadline(job, at) and reason == :no_match
   }
 
   claim before Kernel.run_critical(_, rank, _) { (old self).is_most_urgent(rank) }

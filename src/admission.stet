@@ -189,11 +189,14 @@ pub spec fn Plan.releases(self, job: Job) -> Bool {
   job.task < @tasks.size and @tasks[job.task].timing.releases(job.number, job.released)
 }
 
+// Whether the plan calls for this job, and it may end at this time.
+pub spec fn Plan.is_by_deadline(self, job: Job, at: Int) -> Bool {
+  @releases(job) and job.released < at <= job.released + @tasks[job.task].timing.deadline
+}
+
 // Whether the plan calls for this job, and promises no more than an output at this time.
 pub spec fn Plan.is_in_time(self, job: Job, at: Int) -> Bool {
-  @releases(job)
-    and job.released < at <= job.released + @response_times[job.task]
-    and at <= job.released + @tasks[job.task].timing.deadline
+  @is_by_deadline(job, at) and at <= job.released + @response_times[job.task]
 }
 
 pub spec fn Plan.rank_of(self, task: Size) -> Int {

@@ -151,8 +151,11 @@ pub fn Critical.advance(edit self, ticks: Ticks, until: Ticks) -> Verdict? {
       and if old @hits.on_job <= 1 { output == (old self).right_output() }
   }
 
-  claim before Board.withhold(job, at, _) {
-    job == old @ballot.job and at == until and (old @hits.on_job > 1 or (old self).is_over_cost())
+  claim before Board.withhold(job, at, reason) {
+    job == old @ballot.job
+      and at == until
+      and reason == :no_match
+      and (old @hits.on_job > 1 or (old self).is_over_cost())
   }
 
   if ticks < @ticks_left() {
