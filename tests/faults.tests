@@ -57,6 +57,16 @@ test "two faults that do the very same damage outvote the truth, and are reporte
   expect Board.events == [:published(first_job, 6, [0, 255])] and report.faults_too_close == 1
 }
 
+// The damage can only be seen from outside if two runs suffer it.
+test "a flip counts bits from the lowest of the first byte, and wraps around the output" {
+  bit = each(0..130)
+  wide = CriticalTask { ..task(10, 3), output_size: 7 }
+  _ = run_with([wide], [(0, :flip(bit)), (3, :flip(bit))], 10)
+  [:published(_, _, output)] = Board.events else panic("the two runs agree")
+  right = right_output(first_job, output_size: 7)
+  expect (output + [0]).load_le64(0) ^ (right + [0]).load_le64(0) == u64(1) << (bit % 56)
+}
+
 test "faults that are exactly the spacing apart aren't too close" {
   report = run_with([], [(0, :hang), (100, :hang), (199, :hang), (199, :hang)], 200).report
   expect report.faults == 4 and report.faults_too_close == 2

@@ -1,5 +1,5 @@
 import rerun { CriticalTask, Fault, Kernel, Plan, Report, Span, Ticks, Timing }
-import rerun/board { Board, Job }
+import rerun/board { Board, Job, OptionalEnd }
 import ./rig { Recorder, task }
 
 with Board = Recorder {}
@@ -50,4 +50,12 @@ test "an earlier optional task goes first" {
   _ = run_with([], [chore(3, 20), chore(1, 3)], [])
   expect Board.events
     == [:optional(first_job, 3, :finished), :optional(Job { ..first_job, task: 1 }, 3, :dropped)]
+}
+
+test "more optional tasks than fit in one word of the bitmap run in order" {
+  chores = List.filled(130, Timing { period: 200, deadline: 200, cost: 1 })
+  var kernel = Kernel.new(Plan.admit([task(200, 1)], 100), chores)
+  kernel.run_until(200)
+  expect Board.end_optional.calls.map(call => (call.args.job.task, call.args.now, call.args.end))
+    == List.filled_by(130, position => (Size(position), Ticks(position + 3), OptionalEnd.finished))
 }

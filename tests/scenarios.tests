@@ -1,9 +1,9 @@
 // Draws scenarios from a seed, and runs them on the real kernel.
 import random { Rng }
-import rerun { CriticalTask, Damage, Fault, Kernel, Plan, Span, Timing }
-import rerun/board { Board }
+import rerun { CriticalTask, Damage, Fault, Kernel, Plan, Report, Span, Timing }
+import rerun/board { Board, Job }
 import ./model { Outcome, Scenario, Work }
-import ./rig { Recorder, taking, task_of }
+import ./rig { Event, Recorder, taking, task_of }
 
 pub fn plan_of(critical: [Work], fault_spacing: Span) -> Plan {
   tasks = critical.map(work => CriticalTask {
@@ -102,8 +102,58 @@ test "the kernel does just what the model does, however its time is cut up" (see
   }
 }
 
+fn stretch_timing(timing: Timing, factor: Span) -> Timing {
+  Timing {
+    period: timing.period * factor,
+    deadline: timing.deadline * factor,
+    cost: timing.cost * factor,
+    offset: timing.offset * factor,
+  }
+}
+
+fn stretch_event(event: Event, factor: Span) -> Event {
+  match event {
+    :published(job, now, output) => :published(stretch_job(job, factor), now * factor, output)
+    :withheld(job, now, reason) => :withheld(stretch_job(job, factor), now * factor, reason)
+    :optional(job, now, end) => :optional(stretch_job(job, factor), now * factor, end)
+  }
+}
+
+fn stretch_job(job: Job, factor: Span) -> Job { Job { ..job, released: job.released * factor } }
+
+// The model can only follow a few hundred ticks. This carries its verdict to times of any size.
+test "the same flight, counted in shorter ticks, goes the same way" (seed: u64) {
+  var rng = random.new(seed)
+  scenario = stormy(edit rng)
+  factor = each(1000, (1 << 51) - 1)
+  phase = rng.below(factor)
+  stretched = Scenario {
+    critical: scenario.critical.map(work => Work {
+      ..work,
+      timing: stretch_timing(work.timing, factor),
+      run_times: work.run_times.map(time => Span(time * factor)),
+    }),
+    optional: scenario.optional.map(timing => stretch_timing(timing, factor)),
+    fault_spacing: scenario.fault_spacing * factor,
+    faults: scenario.faults.map(fault => Fault { ..fault, at: fault.at * factor + phase }),
+    end: scenario.end * factor,
+  }
+
+  Outcome { events, report, .. } = observe(scenario)
+  seen = observe(stretched, stretched.end)
+  expect seen.events == events.map(event => stretch_event(event, factor))
+  expect seen.report == Report {
+    ..report,
+    critical_ticks: report.critical_ticks * factor,
+    third_run_ticks: report.third_run_ticks * factor,
+    optional_ticks: report.optional_ticks * factor,
+    idle_ticks: report.idle_ticks * factor,
+    displaced_ticks: report.displaced_ticks * factor,
+  }
+}
+
 test "the storms reach every kind of ending" {
-  var rng = random.new(1), reports = List<rerun.Report>()
+  var rng = random.new(1), reports = List<Report>()
   for _ in 0..50 { reports.push(observe(stormy(edit rng)).report) }
   expect reports.any(report => report.corrections > 0 and report.displaced_ticks > 0)
   expect reports.any(report => report.withheld_late > 0 and report.withheld_no_match > 0)
