@@ -72,7 +72,8 @@ The demo flies a drone with no faults, with faults as declared, and in a storm:
 Priorities are fixed, and a shorter deadline preempts a longer one. All optional work ranks below
 all critical work. A task is admitted if some window, no longer than its deadline or the fault
 spacing, has room for two runs of every job at its priority or above, plus one more of the longest
-of those runs. So the tasks share one reserve, and no job can meet two faults.
+of those runs. So the tasks share one reserve, and no job can meet two faults. Admission ignores
+offsets, and allows for all the tasks being released at once.
 
 If faults come closer than declared, jobs may be withheld, and the report counts those faults. Two
 that do the very same damage to two runs of one job make a wrong output agree with itself, which no
@@ -123,8 +124,10 @@ size and whose run times depend on their inputs. That and the plain tests cover:
 - The rest of the report: corrections, jobs over cost, which reason a job was withheld for, how many
   faults came too close, optional jobs, and third-run and displaced ticks. Also `withheld()`, and the
   text of the report and of a refusal.
-- That admission's room is really needed. One fault can reach each response time, and can make a
-  task that's refused for its deadline miss it.
+- That admission's room is really needed if all the tasks start together. One fault can then reach
+  each response time, and can make a task that's refused for its deadline miss it.
+- That the kernel recovers from a storm. The promise holds again for the jobs that are released once
+  it's over and no critical job is open.
 
 ## Checked as it runs
 A deadline beyond its period, a time beyond 2^60, a fault in the past, or running backward is the

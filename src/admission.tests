@@ -65,3 +65,9 @@ test "a refusal's text gives the reason, and names the task by its place and not
   expect refusal_text([task(90, 90, 1), task(8, 8, 3)], 100).starts_with("task 1 may miss")
   expect refusal_text([task(90, 90, 1), task(9, 9, 3)], 8).starts_with("a job of task 1 may")
 }
+
+test "offsets earn no room, even if they keep two tasks apart" {
+  first = task(10, 3, 1)
+  second = CriticalTask { ..first, timing: Timing { ..first.timing, offset: 5 } }
+  expect Plan.admit([first, second], 100) fails :may_miss_deadline(1)
+}

@@ -3,7 +3,7 @@ import random
 import rerun { Fault, Span, Timing }
 import ./model { Outcome, Scenario, Work, predict }
 import ./rig { Event }
-import ./scenarios { as_declared, draw_timing, observe, plan_of, stormy }
+import ./scenarios { as_declared, draw_damage, draw_timing, observe, plan_of, stormy }
 
 fn expect_every_job_right_and_on_time(scenario: Scenario) {
   plan = plan_of(scenario.critical, scenario.fault_spacing)
@@ -133,4 +133,38 @@ test "in any storm, each job ends exactly once, by its deadline" (seed: u64) {
   }
 
   expect outcome.report.withheld() == outcome.events.count(event => event is :withheld(_, _, _))
+}
+
+// Returns the first time, of `from` or later, at which every critical job so far has ended.
+fn first_lull(outcome: Outcome, from: Int, end: Int) -> Int? {
+  ends = outcome.events.filter_map(event => match event {
+    :published(_, now, _) | :withheld(_, now, _) => some(now)
+    else => none
+  })
+
+  for now in from..end {
+    released = outcome.reads.count(((job, _)) => job.released < now)
+    if ends.count(at => at <= now) == released { return now }
+  }
+
+  none
+}
+
+test "after a storm, the promise holds again from the first moment with no job open" (seed: u64) {
+  var rng = random.new(seed), scenario = as_declared(edit rng)
+  storm_end = 80
+  for _ in 0..rng.below(80) {
+    scenario.faults.push(Fault { at: rng.below(storm_end), damage: draw_damage(edit rng) })
+  }
+
+  plan = plan_of(scenario.critical, scenario.fault_spacing)
+  outcome = observe(scenario)
+  lull = first_lull(outcome, storm_end, scenario.end) else panic("the kernel never catches up")
+  for event in outcome.events {
+    if event is :withheld(job, _, _) { expect job.released < lull }
+    if event is :published(job, now, output) and job.released >= lull {
+      expect output == scenario.critical[job.task].output(job)
+      expect now - job.released <= plan.response_times[job.task]
+    }
+  }
 }

@@ -38,7 +38,7 @@ fn draw_size(edit rng: Rng) -> Size {
 }
 
 // Few different bits, so that two faults often do the same damage.
-fn draw_damage(edit rng: Rng) -> Damage {
+pub fn draw_damage(edit rng: Rng) -> Damage {
   if rng.chance(0.3) { :hang } else { :flip(rng.below(4) * 7) }
 }
 
