@@ -10,6 +10,16 @@
   first rule. It's given time, and the board is told whether each job finished or was dropped.
 - **What can a fault spoil?** Only the run that holds the processor. The saved inputs, the outputs
   that are being held and the kernel itself are taken to be in protected memory.
+- **May a storm publish a wrong output?** Two faults that are too close, and do the same damage to
+  two runs of one job, make them match. The spec allows that output, and the board isn't warned. In
+  the demo's storm, 17 of 14,958 commands are wrong. Only runs that differ in how they compute or
+  encode the output could notice, which changes what a task has to provide.
+- **Should admission give up on a long search?** It's exact, and isn't a real-time step. 10,000
+  ordinary tasks take under a second, but a processor that's all but full can take far longer. Tasks
+  of cost 1 with periods of 3, 9, 27 and so on take 12 s if there are 20, and each one more triples
+  that. A limit on the search would need a third kind of refusal, and would refuse some tasks that fit.
+- **Should offsets earn room?** Admission ignores them, so it refuses some tasks that their offsets
+  keep apart. An exact answer could mean following the schedule until it repeats.
 
 ## Rules that must always hold
 1. An output is published only when two runs of its job match byte for byte.
@@ -23,8 +33,7 @@
 
 ## Other rules
 - Tasks are periodic, and are admitted all together before the kernel starts.
-- A kernel can be moved but not copied. To try other faults, make a new one from the same plan, whose
-  jobs are numbered from 1 again.
+- Each kernel that's made from a plan numbers its jobs from 1.
 - A task that fits neither its deadline nor the fault spacing is refused for the shorter of them, and
   in a tie for its deadline.
 - Of two critical tasks with the same deadline, the earlier in the list goes first. Optional tasks
@@ -37,5 +46,3 @@
 - A job's input and output have the sizes that its task declared, and start as zeros.
 - A fault that lands on optional work or on an idle processor is counted, and does nothing else.
 - `:flip` counts bits from the lowest of the first byte, and wraps around the output.
-- Admission isn't a real-time step. It takes a quarter of a second for 10,000 tasks, but can take far
-  longer if the processor is all but full and the periods differ by a factor of billions.

@@ -60,6 +60,7 @@ displaced      3 ticks of optional work, by 3 of third runs
 | `Timing` | A task's `period`, its `deadline` (at most the period), the `cost` of one run, and the `offset` of its first job. All are in ticks, whose length is up to you |
 | `CriticalTask` | A Timing, the sizes of its buffers and a `compute` function. `run_time` can say how long a run really takes on a given input |
 | `Plan.admit` | Gives each task's worst `response_times`, or fails with `:may_miss_deadline(task)` or `:may_meet_two_faults(task)` |
+| `Kernel.new` | Makes a kernel for a plan, and any optional tasks. It can be moved, but not copied |
 | `kernel.inject` | Schedules a fault. `:flip(bit)` spoils a run's output, and `:hang` keeps the run from finishing |
 | `kernel.run_until` | Runs the ticks before the one given. Call it as often as you like |
 | `Board` | The port that you provide, for sensors and motors. A job's `task` is a position in the list that you passed |
@@ -106,15 +107,21 @@ are on `Kernel.run_until`, and src/schedule.stet has the reason that admission's
 
 **Admission** gives each task the shortest window with the room that's described above. It refuses
 a task only if no such window fits within the deadline or the spacing, whichever the refusal names.
+It tries at most one window for each task and one for each tick of the spacing. That can still be
+slow, as NOTES.md says.
 
 **Where the proofs stop:**
 - They're about the simulation. A fault reaches only the run that holds the processor, and switching
   tasks takes no time.
+- The promise needs all the faults that a kernel has been given to be spaced, even those long past
+  or yet to come.
 - The kernel's own loops end, but your `compute`, `run_time` and board could still panic or loop.
 - No index, sum or precondition inside the kernel can fail, apart from those that are listed under
   "Checked as it runs".
 
-Your own `stet prove` goes over the kernel's inner claims again, which takes a few seconds once.
+Stet proves all this for the `compute` functions and boards in this package. Your own `stet prove`
+goes over just the kernel's inner claims again, which takes a few seconds once. To have more proved
+of your program, put a claim on your function that calls `run_until`.
 
 ## What's only tested
 The whole kernel is compared with a tick-by-tick model, in tests/, on tasks whose buffers differ in
