@@ -122,6 +122,8 @@ pub proof fn release_is_on_time(schedule: Schedule, rank: Int, now: Int, next_fa
     }
 
     release_moves_work(schedule.loads[rank], after.loads[rank], end)
+
+    // Only this task's share of the level's work can have changed.
     replacing_changes_work(schedule.loads, rank, after.loads[rank], level, end)
 
     // The new job is inside the window, so it was counted already.
