@@ -1,48 +1,54 @@
 # Notes
 
 ## Open questions about the spec
-- **What if two faults could reach one job?** Three runs can outvote only one fault. The spec still
-  promises every admitted job its deadline, so admission refuses a task whose jobs could stay open
-  for longer than the fault spacing. The other way out would be a fourth run.
-- **What is "displaced" optional work?** It's taken to be the ticks in which optional work was
-  waiting, and the processor was busy with critical work only because of faults.
-- **Does optional work have outputs?** It runs once, so nothing of it could be published under the
-  first rule. It's given time, and the board is told whether each job finished or was dropped.
-- **What can a fault spoil?** Only the run that holds the processor. The saved inputs, the outputs
-  that are being held and the kernel itself are taken to be in protected memory.
-- **May a storm publish a wrong output?** Two faults that are too close, and do the same damage to
-  two runs of one job, make them match. The spec allows that output, and the board isn't warned. In
-  the demo's storm, 17 of 14,958 commands are wrong. Only runs that differ in how they compute or
-  encode the output could notice, which changes what a task has to provide.
-- **Should admission give up on a long search?** It's exact, and isn't a real-time step. 10,000
-  ordinary tasks take under a second, but a processor that's all but full can take far longer. Tasks
-  of cost 1 with periods of 3, 9, 27 and so on take 12 s if there are 20, and each one more triples
-  that. A limit on the search would need a third kind of refusal, and would refuse some tasks that fit.
-- **Should offsets earn room?** Admission ignores them, so it refuses some tasks that their offsets
-  keep apart. An exact answer could mean following the schedule until it repeats.
+None.
 
 ## Rules that must always hold
-1. An output is published only when two runs of its job match byte for byte.
+A `CriticalTask` is a task of one stage.
+
+1. An output is published only when two runs of its job's last stage match byte for byte. The board
+   sees no other stage's output.
 2. A job publishes at most once.
-3. Every run of a job starts from the same saved inputs.
-4. An admitted critical job publishes the right output by its deadline, while costs and fault
-   spacing stay as declared. A job that's over its cost harms no other job.
-5. Optional work never delays a deciding run, or any other critical run.
-6. Time that critical work doesn't need goes to optional work.
+3. Every run of a stage starts from its own job's saved input, or from the agreed output of that
+   job's previous stage. Nothing unchecked is handed on, and an agreed stage is never run again.
+4. While costs and fault spacing stay as declared, an admitted job publishes the right output within
+   its response time, even if every stage meets a fault. A job that's over its cost harms no other.
+5. Optional work never delays a stage that has begun, in any of its runs.
+6. Time that critical work doesn't need goes to optional work. A job needs none between its stages.
 7. No critical job is lost silently: one that doesn't publish is reported as withheld.
 
 ## Other rules
 - Tasks are periodic, and are admitted all together before the kernel starts.
 - Each kernel that's made from a plan numbers its jobs from 1.
-- A task that fits neither its deadline nor the fault spacing is refused for the shorter of them, and
-  in a tie for its deadline.
-- Of two critical tasks with the same deadline, the earlier in the list goes first. Optional tasks
-  go in the order of their list.
-- A task's cost includes comparing its outputs. Switching tasks takes no time.
-- A run that reaches its declared cost without finishing is stopped, and has no vote. After two
-  stopped runs, the job is withheld without a third.
-- A job may finish exactly at its deadline. One that hasn't is withheld, or dropped if it's
-  optional, as that tick begins, so `run_until` has to go past the deadline to report it.
-- A job's input and output have the sizes that its task declared, and start as zeros.
+- A task's slot is its deadline divided by its number of stages, rounded down. Each stage begins a
+  slot after the one before, never sooner, whether or not it gets the processor then.
+- Critical tasks rank by slot, and in a tie the earlier in the list goes first. Optional tasks go in
+  the order of their list.
+- Admission counts a task of several stages as releasing its costliest one once every slot, with the
+  slot as its deadline. Its response time is that window, plus a slot for each stage before the last.
+- There's no fourth run, so admission refuses a task if a stage could stay undecided for longer than
+  the fault spacing.
+- A task with no room is refused for its deadline if its slot is no longer than the spacing, and
+  otherwise for the spacing. A slot of zero has no room. The most urgent such task is the one named.
+- Admission ignores offsets, and its search has no cap.
+- A stage's cost includes comparing its outputs. Switching tasks and handing an output on take no
+  time.
+- A run that reaches its stage's declared cost without finishing is stopped, and has no vote. After
+  two stopped runs, the job is withheld without a third.
+- A stage may be agreed exactly as its slot ends, and an optional job may finish exactly at its
+  deadline. Otherwise the job is withheld as late, or dropped, as that tick begins, so `run_until`
+  has to go past it to report that. Ticks of the deadline that rounding leaves over aren't used.
+- A job that's withheld runs no later stage, and the next job starts afresh.
+- A job's input and each stage's output have the sizes that were declared, and start as zeros.
+- A fault spoils only the run that holds the processor. Saved inputs, agreed and held outputs and
+  the kernel itself are taken to be in protected memory.
 - A fault that lands on optional work or on an idle processor is counted, and does nothing else.
-- `:flip` counts bits from the lowest of the first byte, and wraps around the output.
+- `:flip` counts bits from the lowest of the first byte, and wraps around the stage's output.
+- Two faults that are too close, and do the same damage to two runs of one stage, make them match.
+  That output is handed on or published, and the board isn't warned.
+- Optional work has no outputs. The board is told whether each job finished or was dropped.
+- Released, published, withheld and over cost count jobs. A job is over cost once a stage begins that
+  needs longer than it declared.
+- Each stage that a third run decides is a correction, even if its job is later withheld.
+- Displaced ticks are those in which optional work was waiting, and critical work ran only because of
+  faults. That's measured against the stages that really began, had no fault hit their runs.
