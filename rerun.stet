@@ -41,7 +41,7 @@ pub unique type Kernel {
   ready_critical: ReadySet,
   optional: List<Optional>,
   ready_optional: ReadySet,
-  // The critical tasks have the first slots, and the optional ones follow.
+  // The critical tasks have the first timers, and the optional ones follow.
   timers: Timers,
   faults: Faults = Faults.new(),
   fault_spacing: Span,
@@ -231,12 +231,12 @@ pub fn Kernel.run_until(edit self, end: Ticks) uses Board {
     invariant @has_told_endings_since(start) and @has_counted_since(start)
     decreases end - @now
 
-    while @timers.due(@now) is some(slot) {
+    while @timers.due(@now) is some(index) {
       invariant @has_inputs_since(start)
       invariant @has_told_endings_since(start) and @has_counted_since(start)
       decreases @timers.lag(@now)
 
-      if slot < @critical.size { @wake_critical(slot) } else { @wake_optional(slot) }
+      if index < @critical.size { @wake_critical(index) } else { @wake_optional(index) }
     }
 
     while @faults.is_due(@now) {
@@ -338,12 +338,12 @@ fn Kernel.wake_critical(edit self, rank: Size) {
   }
 }
 
-fn Kernel.wake_optional(edit self, slot: Size) {
-  proved require slot >= @critical.size, @timers.is_next(slot), @timers.alarm_at(slot) <= @now
+fn Kernel.wake_optional(edit self, index: Size) {
+  proved require index >= @critical.size, @timers.is_next(index), @timers.alarm_at(index) <= @now
   claim @timers.lag(@now) < (old @timers).lag(@now)
 
-  is_release = @timers.rearm(slot)
-  rank = slot - @critical.size
+  is_release = @timers.rearm(index)
+  rank = index - @critical.size
   edit task = @optional[rank]
   if task.is_open() {
     task.expire(@now)

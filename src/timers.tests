@@ -1,4 +1,4 @@
-test "releases and deadlines come in order of time, and then of slot" {
+test "releases and deadlines come in order of time, and then of index" {
   var timers = Timers.new([
     Timing { period: 4, deadline: 4, cost: 1, offset: 2 },
     Timing { period: 6, deadline: 1, cost: 1 },
@@ -8,8 +8,8 @@ test "releases and deadlines come in order of time, and then of slot" {
   while timers.quiet_until(11) < 11 {
     now = timers.quiet_until(11)
     if now > 0 and seen.last()?.0 != now { expect timers.due(now - 1) is none }
-    slot = timers.due(now) else panic("an alarm is due")
-    seen.push((now, slot, timers.rearm(slot)))
+    index = timers.due(now) else panic("an alarm is due")
+    seen.push((now, index, timers.rearm(index)))
   }
 
   expect seen == [
