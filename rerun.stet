@@ -12,6 +12,8 @@ import ./src/optional { Optional }
 import ./src/ready { ReadySet }
 import ./src/report as reports
 import ./src/schedule { Schedule }
+import ./src/staged_admission
+import ./src/stages
 import ./src/task as tasks
 import ./src/time
 import ./src/timers { Timers }
@@ -24,6 +26,9 @@ pub type Span = time.Span
 pub type Timing = tasks.Timing
 pub type CriticalTask = tasks.CriticalTask
 pub type Plan = admission.Plan
+pub type Stage = stages.Stage
+pub type StagedTask = stages.StagedTask
+pub type StagedPlan = staged_admission.StagedPlan
 pub type Refusal = admission.Refusal
 pub type Fault = faults.Fault
 pub type Damage = faults.Damage

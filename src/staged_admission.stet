@@ -1,0 +1,99 @@
+// Admits tasks that have stages, by counting each as an ordinary task that asks at least as much.
+//
+// A task's stages begin at least a slot apart, even from one job to the next. So they never ask
+// more of the processor than the costliest would if it were released once every slot.
+import ./admission { Plan, Refusal }
+import ./stages { StagedTask }
+import ./task { CriticalTask, Timing }
+import ./time { Span }
+
+must only panic explicitly
+
+// A set of staged tasks that has passed admission.
+pub type StagedPlan {
+  pub readonly tasks: List<StagedTask>,
+  pub readonly fault_spacing: Span,
+  // The tasks' positions, from the most urgent to the least.
+  pub readonly ranking: List<Size>,
+  // For each task, an upper bound on the time from a job's release to its output, with faults.
+  pub readonly response_times: List<Span>,
+  // The ordinary tasks that these were counted as. Each one's response time is a window that has
+  // room for any one stage.
+  pub readonly counted: ProofOnly<Plan>,
+}
+  claim @counted.tasks.size == @tasks.size and @response_times.size == @tasks.size
+  claim @counted.fault_spacing == @fault_spacing and @counted.ranking == @ranking
+  claim every position, task in @tasks { is_counted_as(task, @counted.tasks[position].timing) }
+
+  // A response time is that window, plus a slot for each stage before the last.
+  claim every position, task in @tasks {
+    @response_times[position]
+      == @counted.response_times[position] + (task.stages.size - 1) * task.slot()
+  }
+
+// Admits all of the tasks or none, given that faults are at least `fault_spacing` ticks apart.
+// A shorter slot gets a higher priority, and in a tie the earlier task in the list does.
+pub fn StagedPlan.admit(tasks: [StagedTask], fault_spacing: Span) -> StagedPlan fails Refusal {
+  claim if succeeds {
+    identical(result.tasks[..], tasks) and result.fault_spacing == fault_spacing
+  }
+
+  // A slot of zero has no room, and would rank first.
+  claim if tasks.find_where(task => task.slot() == 0) is some(first) {
+    fails :may_miss_deadline(task) and task == first
+  }
+
+  // Otherwise the answer is the ordinary one, for the tasks that these are counted as.
+  claim before Plan.admit(ordinary, spacing) {
+    spacing == fault_spacing
+      and ordinary.size == tasks.size
+      and every position, task in tasks { is_counted_as(task, ordinary[position].timing) }
+  }
+
+  claim if succeeds {
+    last Plan.admit returned plan and identical(plan, result.counted)
+  }
+
+  claim if fails refusal {
+    tasks.any(task => task.slot() == 0) or any Plan.admit(_, _) failed reason { reason == refusal }
+  }
+
+  if tasks.find_where(task => task.slot() == 0) is some(first) { fail :may_miss_deadline(first) }
+
+  counted = Plan.admit(tasks.map(count_as_ordinary), fault_spacing)
+  response_times = List.filled_by(tasks.size, position => {
+    task = tasks[position]
+    Span(counted.response_times[position] + (task.stages.size - 1) * task.slot())
+  })
+
+  StagedPlan {
+    tasks: copy tasks,
+    fault_spacing,
+    ranking: counted.ranking,
+    response_times,
+    counted: proof_only(counted),
+  }
+}
+
+// Admission reads nothing of the result but its timing.
+fn count_as_ordinary(task: StagedTask) -> CriticalTask {
+  require task.slot() > 0
+  claim is_counted_as(task, result.timing)
+
+  slot = Span(task.slot())
+  cost = task.stages.max_by(stage => stage.cost)?.cost else panic("a task has at least one stage")
+  period = if task.stages.size == 1 { task.period } else { slot }
+  timing = Timing { period, deadline: slot, cost }
+  CriticalTask { timing, input_size: 0, output_size: 0, compute: do_nothing }
+}
+
+fn do_nothing(_input: [u8], edit _output: [u8]) {}
+
+// Whether this timing releases the task's costliest stage once every slot, with the slot as its
+// deadline. A task of one stage keeps its own period.
+pub spec fn is_counted_as(task: StagedTask, timing: Timing) -> Bool {
+  timing.deadline == task.slot()
+    and timing.period == (if task.stages.size == 1 { task.period } else { task.slot() })
+    and (every stage in task.stages { stage.cost <= timing.cost })
+    and any stage in task.stages { stage.cost == timing.cost }
+}
