@@ -16,7 +16,7 @@ import ./src/staged_admission
 import ./src/stages
 import ./src/task as tasks
 import ./src/time
-import ./src/timers { Timers }
+import ./src/timers { Cycle, Timers }
 
 // A panic would miss every deadline at once.
 must only panic explicitly
@@ -72,7 +72,10 @@ pub unique type Kernel {
   // No release is skipped, and no job stays open past its deadline.
   claim @timers.cycles.size == @critical.size + @optional.size
   claim every rank, task in @critical {
-    @timers.cycles[rank].timing == task.task.timing
+    @timers.cycles[rank] == Cycle {
+      ..Cycle.whole(task.task.timing),
+      next_release: @timers.cycles[rank].next_release,
+    }
       and @timers.cycles[rank].next_release == task.next_release()
       and task.ballot.job.released <= @now <= @timers.alarm_at(rank)
       and if task.ballot.is_open {
@@ -156,7 +159,9 @@ pub fn Kernel.new(plan: Plan, optional: [Timing] = []) -> Kernel {
       position => Optional.new(position, optional[position].cost),
     ),
     ready_optional: ReadySet.new(optional.size),
-    timers: Timers.new(plan.ranking.map(position => plan.tasks[position].timing) + optional),
+    timers: Timers.new(
+      (plan.ranking.map(position => plan.tasks[position].timing) + optional).map(Cycle.whole)
+    ),
     fault_spacing: plan.fault_spacing,
   }
 }

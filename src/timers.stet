@@ -1,12 +1,21 @@
-// Says when each task's jobs are released and when they're due, so that the kernel can skip the
+// Says when each task's jobs are released and when their slots end, so that the kernel can skip the
 // ticks between.
 import ./task { Timing }
-import ./time { Ticks }
+import ./time { Span, Ticks }
 
-// A task has just one timer, since its deadlines and its releases take turns. Its alarm means that
-// the deadline of the task's last job has come, or that its next job is released, or both.
+// A task has just one timer. Its alarm means that a slot of the task's last job has ended, or that
+// its next job is released, or both.
 type Timer { at: Int, index: Size }
-pub data Cycle { timing: Timing, next_release: Int }
+
+// Slots follow one another from each release, for as long as they fit within the deadline.
+pub data Cycle { period: Span, deadline: Span, slot: Span, next_release: Int }
+  where slot <= deadline and deadline <= period
+
+// The cycle of a task whose one slot is its whole deadline.
+pub fn Cycle.whole(timing: Timing) -> Cycle {
+  Timing { period, deadline, offset, cost: _ } = timing
+  Cycle { period, deadline, slot: deadline, next_release: offset }
+}
 
 pub type Timers {
   queue: Heap<Timer>,
@@ -21,28 +30,14 @@ pub type Timers {
 
   claim is_permutation(@queue.items(), @by_index) and is_heap(@queue.items(), is_sooner)
 
-  // An alarm that isn't a release is the deadline of the job before.
-  claim every index, cycle in @cycles {
-    at = @by_index[index].at
-    at == cycle.next_release
-      or at == cycle.next_release - cycle.timing.period + cycle.timing.deadline
-  }
+// A task's index is its position in `cycles`. Alarms for the same tick come in that order.
+pub fn Timers.new(cycles: [Cycle]) -> Timers {
+  claim result.cycles == cycles
+  claim every index, cycle in cycles { result.alarm_at(index) == cycle.next_release }
 
-// A task's index is its position in `timings`. Alarms for the same tick come in that order.
-pub fn Timers.new(timings: [Timing]) -> Timers {
-  claim result.cycles.size == timings.size
-  claim every index, timing in timings {
-    result.cycles[index] == Cycle { timing, next_release: timing.offset }
-      and result.alarm_at(index) == timing.offset
-  }
-
-  first_timers = List.filled_by(timings.size, index => Timer { at: timings[index].offset, index })
-
-  Timers {
-    by_index: proof_only(first_timers),
-    queue: Heap.of(first_timers, is_sooner),
-    cycles: timings.map(timing => Cycle { timing, next_release: timing.offset }),
-  }
+  first_timers =
+    List.filled_by(cycles.size, index => Timer { at: cycles[index].next_release, index })
+  Timers { by_index: proof_only(first_timers), queue: Heap.of(first_timers, is_sooner), cycles }
 }
 
 // Returns the time of the next alarm, or `limit` if that's sooner.
@@ -70,11 +65,19 @@ pub fn Timers.due(self, now: Ticks) -> Size? {
 pub inline fn Timers.rearm(edit self, index: Size) -> Bool {
   proved require @is_next(index), @alarm_at(index) <= time.max_ticks
   spec was = (old @cycles)[index]
+  spec slot_end = (old self).alarm_at(index) + was.slot
 
   claim result == ((old self).alarm_at(index) == was.next_release)
-  claim @cycles.size == old @cycles.size and @cycles[index].timing == was.timing
-  claim @cycles[index].next_release == was.next_release + if result { was.timing.period } else { 0 }
-  claim @alarm_at(index) == was.next_release + if result { was.timing.deadline } else { 0 }
+  claim @cycles.size == old @cycles.size
+  claim @cycles[index] == Cycle { ..was, next_release: @cycles[index].next_release }
+  claim @cycles[index].next_release == was.next_release + if result { was.period } else { 0 }
+  claim @alarm_at(index)
+    == if slot_end <= @cycles[index].next_release - was.period + was.deadline {
+      slot_end
+    } else {
+      @cycles[index].next_release
+    }
+
   claim every other in 0..@cycles.size {
     other == index
       or @cycles[other] == (old @cycles)[other] and @alarm_at(other) == (old self).alarm_at(other)
@@ -87,12 +90,10 @@ pub inline fn Timers.rearm(edit self, index: Size) -> Bool {
   at = @queue.peek()?.at else panic("each task has a timer")
   edit cycle = @cycles[index]
   is_release = at == cycle.next_release
-  if is_release { cycle.next_release += cycle.timing.period }
-  next = Timer {
-    at: if is_release { at + cycle.timing.deadline } else { cycle.next_release },
-    index,
-  }
-
+  if is_release { cycle.next_release += cycle.period }
+  slot_end = at + cycle.slot
+  due = cycle.next_release - cycle.period + cycle.deadline
+  next = Timer { at: if slot_end <= due { slot_end } else { cycle.next_release }, index }
   @queue.replace_first(next, is_sooner)
   @by_index = proof_only(@by_index.with_item_at(index, next))
   is_release

@@ -1,18 +1,23 @@
-test "releases and deadlines come in order of time, and then of index" {
-  var timers = Timers.new([
-    Timing { period: 4, deadline: 4, cost: 1, offset: 2 },
-    Timing { period: 6, deadline: 1, cost: 1 },
-  ])
-
-  var seen = List<(Int, Int, Bool)>()
-  while timers.quiet_until(11) < 11 {
-    now = timers.quiet_until(11)
+// Lists the time and the index of each alarm before `end`, and whether it's a release.
+fn alarms(cycles: [Cycle], end: Ticks) -> List<(Int, Int, Bool)> {
+  var timers = Timers.new(cycles), seen = List<(Int, Int, Bool)>()
+  while timers.quiet_until(end) < end {
+    now = timers.quiet_until(end)
     if now > 0 and seen.last()?.0 != now { expect timers.due(now - 1) is none }
     index = timers.due(now) else panic("an alarm is due")
     seen.push((now, index, timers.rearm(index)))
   }
 
-  expect seen == [
+  seen
+}
+
+test "releases and deadlines come in order of time, and then of index" {
+  cycles = [
+    Cycle.whole(Timing { period: 4, deadline: 4, cost: 1, offset: 2 }),
+    Cycle.whole(Timing { period: 6, deadline: 1, cost: 1 }),
+  ]
+
+  expect alarms(cycles, 11) == [
     (0, 1, true),
     (1, 1, false),
     (2, 0, true),
@@ -21,6 +26,17 @@ test "releases and deadlines come in order of time, and then of index" {
     (7, 1, false),
     (10, 0, true),
   ]
+}
+
+test "each slot that fits within the deadline ends with an alarm" {
+  cycle = Cycle { period: 10, deadline: each(6, 7, 8), slot: 3, next_release: 1 }
+  expect alarms([cycle], 15)
+    == [(1, 0, true), (4, 0, false), (7, 0, false), (11, 0, true), (14, 0, false)]
+}
+
+test "a slot that ends at the next release shares its alarm" {
+  cycle = Cycle { period: 6, deadline: 6, slot: 3, next_release: 0 }
+  expect alarms([cycle], 10) == [(0, 0, true), (3, 0, false), (6, 0, true), (9, 0, false)]
 }
 
 test "with no tasks, nothing is ever due" {
