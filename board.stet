@@ -20,7 +20,7 @@ pub port Board {
   // Fills in a critical job's input, which starts as zeros. It's called once, at the job's release.
   read_input(job: Job, edit input: [u8])
 
-  // Takes an output on which two runs of the job agreed.
+  // Takes an output on which two runs of the job's last stage agreed.
   publish(job: Job, now: Ticks, output: [u8])
 
   // Says that a critical job has ended with no output, so that the device can fall back on

@@ -1,5 +1,5 @@
 // A real-time kernel that runs each critical job twice, compares the outputs, and keeps enough
-// slack for a deciding third run after a transient fault.
+// slack for a deciding third run after a transient fault. A long job is checked in stages.
 
 pub module
 
@@ -40,7 +40,7 @@ pub unique type Kernel {
   // The first tick that hasn't been run.
   pub readonly now: Ticks = 0,
   pub readonly report: Report = Report {},
-  plan: ProofOnly<Plan>,
+  plan: ProofOnly<StagedPlan>,
   // The most urgent task comes first.
   critical: List<Critical>,
   ready_critical: ReadySet,
@@ -51,9 +51,9 @@ pub unique type Kernel {
   faults: Faults = Faults.new(),
   fault_spacing: Span,
   last_fault: Ticks? = none,
-  // The critical work that would be waiting now if there had been no faults. A third run also
-  // delays other critical jobs, so the ticks that it takes from optional work may come long after
-  // it.
+  // The critical work that would be waiting now if no fault had hit the stages that began. A third
+  // run also delays other critical jobs, so the ticks that it takes from optional work may come
+  // long after it.
   fault_free_backlog: Int = 0,
   schedule: ProofOnly<Schedule>,
 }
@@ -62,24 +62,28 @@ pub unique type Kernel {
   claim every rank, position in @plan.ranking {
     @critical[rank].ballot.job.task == position
       and identical(@critical[rank].task, @plan.tasks[position])
+      and @critical[rank].counted == @plan.counted.tasks[position].timing
   }
 
   claim @schedule.response_times.size == @critical.size
   claim every rank, position in @plan.ranking {
-    @schedule.response_times[rank] == @plan.response_times[position]
+    @schedule.response_times[rank] == @plan.counted.response_times[position]
   }
 
-  // No release is skipped, and no job stays open past its deadline.
+  // No release is skipped. A stage begins just as its slot starts, and is never undecided past its
+  // end.
   claim @timers.cycles.size == @critical.size + @optional.size
   claim every rank, task in @critical {
-    @timers.cycles[rank] == Cycle {
-      ..Cycle.whole(task.task.timing),
-      next_release: @timers.cycles[rank].next_release,
-    }
-      and @timers.cycles[rank].next_release == task.next_release()
+    cycle = @timers.cycles[rank]
+    cycle.period == task.task.period
+      and cycle.deadline == task.task.deadline
+      and cycle.slot == task.task.slot()
+      and cycle.next_release == task.next_release()
       and task.ballot.job.released <= @now <= @timers.alarm_at(rank)
-      and if task.ballot.is_open {
-        @timers.alarm_at(rank) == task.ballot.job.released + task.task.timing.deadline
+      and if task.ballot.is_voting {
+        task.slot_start() <= @now and @timers.alarm_at(rank) == task.slot_end()
+      } else if task.ballot.is_open {
+        @timers.alarm_at(rank) == task.slot_start()
       }
   }
 
@@ -90,15 +94,14 @@ pub unique type Kernel {
 
   claim every method except [inject] { @faults.injected == old @faults.injected }
 
-  // Until a fault comes too close, no job is hit twice, and each has time for all its runs.
+  // Until a fault comes too close, no stage is hit twice, and each has time for all its runs.
   claim if @report.faults_too_close == 0 {
     every rank, task in @critical {
-      if task.ballot.is_open {
-        task.hits.on_job <= 1
-          and @now + task.ticks_owed() <= task.ballot.job.released + @schedule.response_times[rank]
-          and (task.hits.on_job == 0
-            or @last_fault is some(last) and last >= task.ballot.job.released)
-      }
+      (if task.ballot.is_open { task.hits.most <= 1 })
+        and if task.ballot.is_voting {
+          @now + task.ticks_owed() <= task.slot_start() + @schedule.response_times[rank]
+            and (task.hits.on_stage == 0 or @last_fault is some(last) and last >= task.slot_start())
+        }
     }
   }
 
@@ -126,9 +129,9 @@ pub unique type Kernel {
   claim @ready_critical.capacity() >= @critical.size
     and @ready_optional.capacity() >= @optional.size
 
-  // A task is marked as ready exactly while it has an open job.
+  // A task is marked as ready exactly while a stage of its job has begun and is undecided.
   claim every rank: Size {
-    @ready_critical.has(rank) == (rank < @critical.size and @critical[rank].ballot.is_open)
+    @ready_critical.has(rank) == (rank < @critical.size and @critical[rank].ballot.is_voting)
   }
 
   claim every rank: Size {
@@ -137,13 +140,22 @@ pub unique type Kernel {
 
 // Optional tasks need no admission. They share what time is left, and an earlier one goes first.
 pub fn Kernel.new(plan: Plan, optional: [Timing] = []) -> Kernel {
+  claim identical(result.plan, StagedPlan.of(plan))
+  claim result.faults.injected.is_empty(), result.report == Report {}
+  claim every job: Job { not result.has_ended(job) }
+
+  Kernel.staged(StagedPlan.of(plan), optional)
+}
+
+// The same, for tasks that have stages.
+pub fn Kernel.staged(plan: StagedPlan, optional: [Timing] = []) -> Kernel {
   claim identical(result.plan, plan), result.faults.injected.is_empty(), result.report == Report {}
   claim every job: Job { not result.has_ended(job) }
 
-  critical = plan.ranking.map(position => Critical.new(position, plan.tasks[position]))
+  critical = plan.ranking.map(position => Critical.new(plan, position))
   spec start = Schedule {
     loads: critical.map(task => task.load()),
-    response_times: plan.ranking.map(position => plan.response_times[position]),
+    response_times: plan.ranking.map(position => plan.counted.response_times[position]),
     window_ends: plan.ranking.map(_ => 0),
   }
 
@@ -160,9 +172,20 @@ pub fn Kernel.new(plan: Plan, optional: [Timing] = []) -> Kernel {
     ),
     ready_optional: ReadySet.new(optional.size),
     timers: Timers.new(
-      (plan.ranking.map(position => plan.tasks[position].timing) + optional).map(Cycle.whole)
+      plan.ranking.map(position => cycle_of(plan.tasks[position])) + optional.map(Cycle.whole)
     ),
     fault_spacing: plan.fault_spacing,
+  }
+}
+
+fn cycle_of(task: StagedTask) -> Cycle {
+  proved require task.slot() > 0
+
+  Cycle {
+    period: task.period,
+    deadline: task.deadline,
+    slot: Span(task.slot()),
+    next_release: task.offset,
   }
 }
 
@@ -182,8 +205,8 @@ pub fn Kernel.run_until(edit self, end: Ticks) uses Board {
   claim terminates
   claim @now == end
 
-  // The promise. While faults are spaced as declared, what's published is what the job's input
-  // gives, and comes within the task's response time.
+  // The promise. While faults are spaced as declared, what's published is what the stages make of
+  // the job's input, and comes within the task's response time.
   claim before Board.publish(job, at, output) {
     if (old self).has_spaced_faults() {
       (old @plan).is_in_time(job, at) and any input: List<u8> {
@@ -193,12 +216,11 @@ pub fn Kernel.run_until(edit self, end: Ticks) uses Board {
     }
   }
 
-  // A job is then only withheld if it's over its own cost, and every job ends in time.
+  // A job is then only withheld if a stage of its own is over its cost, and every job ends in time.
   claim before Board.withhold(job, _, _) {
     if (old self).has_spaced_faults() {
       (old @plan).releases(job) and any input: List<u8> {
-        task = (old @plan).tasks[job.task]
-        (old self).is_input(job, input) and task.ticks_for(input) > task.timing.cost
+        (old self).is_input(job, input) and (old @plan).tasks[job.task].is_over_cost(input)
       }
     }
   }
@@ -215,20 +237,17 @@ pub fn Kernel.run_until(edit self, end: Ticks) uses Board {
 
   // In any storm, each job whose deadline has passed has been published or withheld.
   claim every job: Job {
-    if @plan.releases(job) and job.released + @plan.tasks[job.task].timing.deadline < end {
+    if @plan.releases(job) and job.released + @plan.tasks[job.task].deadline < end {
       @has_ended(job)
     }
   } by {
     if @plan.releases(job) { earlier_jobs_have_ended(@task_of(job), job) }
   }
 
-  // In any storm, the board hears of a job by its deadline, and of a late one only then.
+  // In any storm, the board hears of a job by its deadline, and of a late one only as a slot ends.
   claim before Board.publish(job, at, _) { (old @plan).is_by_deadline(job, at) }
   claim before Board.withhold(job, at, reason) {
-    (old @plan).is_by_deadline(job, at)
-      and if reason == :late {
-        at == job.released + (old @plan).tasks[job.task].timing.deadline
-      }
+    (old @plan).is_by_deadline(job, at) and if reason == :late { (old @plan).is_slot_end(job, at) }
   }
 
   claim never uses Board.publish except [Ballot.cast]
@@ -261,13 +280,13 @@ pub fn Kernel.run_until(edit self, end: Ticks) uses Board {
   }
 }
 
-// Gives the processor to the most urgent job, for up to `limit` ticks.
+// Gives the processor to the most urgent stage or optional job, for up to `limit` ticks.
 fn Kernel.dispatch(edit self, limit: Span) {
   proved require @is_quiet_for(limit)
   claim old @now < @now <= old @now + limit
 
-  // While a critical job is open, for any of its runs, no time goes to anything else.
-  claim if any task in old @critical { task.ballot.is_open } {
+  // While a stage has begun and is undecided, for any of its runs, no time goes to anything else.
+  claim if any task in old @critical { task.ballot.is_voting } {
     @report.critical_ticks - old @report.critical_ticks == @now - old @now
       and identical(@optional, old @optional)
   } else if any task in old @optional { task.is_open() } {
@@ -276,7 +295,7 @@ fn Kernel.dispatch(edit self, limit: Span) {
     @report.idle_ticks - old @report.idle_ticks == @now - old @now
   }
 
-  // Only the most urgent open job runs, and a task of any other rank is left as it was.
+  // Only the most urgent such stage runs, and a task of any other rank is left as it was.
   claim every rank in 0..old @critical.size {
     (old self).is_most_urgent(rank) or identical(@critical[rank], (old @critical)[rank])
   }
@@ -286,7 +305,7 @@ fn Kernel.dispatch(edit self, limit: Span) {
       (old @plan).is_in_time(job, at)
         and (old self).task_of(job).ballot.is_open
         and (old self).task_of(job).ballot.job == job
-        and output == (old self).task_of(job).right_output()
+        and output == (old @plan).tasks[job.task].right_output((old self).task_of(job).job_input)
     }
   }
 
@@ -295,7 +314,7 @@ fn Kernel.dispatch(edit self, limit: Span) {
       (old @plan).releases(job)
         and (old self).task_of(job).ballot.is_open
         and (old self).task_of(job).ballot.job == job
-        and (old self).task_of(job).is_over_cost()
+        and (old @plan).tasks[job.task].is_over_cost((old self).task_of(job).job_input)
     }
   }
 
@@ -317,7 +336,8 @@ fn Kernel.dispatch(edit self, limit: Span) {
   }
 }
 
-// A job that's still open at its task's alarm has reached its deadline.
+// At its task's alarm, a stage that's undecided has reached the end of its slot, and one that's
+// waiting has reached the start.
 fn Kernel.wake_critical(edit self, rank: Size) {
   proved require rank < @critical.size, @timers.is_next(rank), @timers.alarm_at(rank) <= @now
   claim if old @report.faults_too_close == 0 { Board.withhold never called }
@@ -326,7 +346,7 @@ fn Kernel.wake_critical(edit self, rank: Size) {
   spec was = self
   is_release = @timers.rearm(rank)
   edit task = @critical[rank]
-  if task.ballot.is_open {
+  if task.ballot.is_voting {
     task.expire(@now)
     @ready_critical.remove(rank)
     @report.withheld_late += 1
@@ -334,14 +354,21 @@ fn Kernel.wake_critical(edit self, rank: Size) {
 
   if is_release {
     task.release(@now)
+    @report.released += 1
+  }
+
+  if task.ballot.is_open {
+    task.begin_stage()
     @ready_critical.add(rank)
     @fault_free_backlog = @fault_free_backlog.checked_add(task.fault_free_ticks())
       else panic("admission keeps the backlog within the longest response time")
-    @report.released += 1
+
+    // Such a stage is never agreed, so no job is counted twice.
     if task.is_over_cost() { @report.over_cost += 1 }
     @schedule = proof_only(@schedule.after_release(rank, @now))
     proof if was.report.faults_too_close == 0 {
-      prove was.schedule.loads.map(load => load.timing) == timings_of(@plan.tasks, @plan.ranking)
+      prove was.schedule.loads.map(load => load.timing)
+        == timings_of(@plan.counted.tasks, @plan.ranking)
       schedule.release_is_on_time(was.schedule, rank, @now, was.next_fault())
       schedule.open_jobs_have_time(@schedule, @now, was.next_fault())
     }
@@ -381,7 +408,7 @@ fn Kernel.strike(edit self) {
     @critical[rank].suffer(damage)
     @schedule = proof_only(@schedule.with_left(rank, @critical[rank].ticks_owed()))
     proof if @report.faults_too_close == 0 {
-      prove was.critical[rank].hits.on_job == 0
+      prove was.critical[rank].hits.on_stage == 0
       schedule.fault_is_on_time(was.schedule, rank, @now, was.next_fault(), @fault_spacing)
       schedule.open_jobs_have_time(@schedule, @now, @now + @fault_spacing)
     }
@@ -415,6 +442,7 @@ fn Kernel.run_critical(edit self, rank: Size, limit: Span) {
 
   match verdict else return {
     :run_again => return
+    :agreed => if is_third_run { @report.corrections += 1 }
     :published => {
       @report.published += 1
       if is_third_run { @report.corrections += 1 }
@@ -426,7 +454,7 @@ fn Kernel.run_critical(edit self, rank: Size, limit: Span) {
 }
 
 fn Kernel.run_optional(edit self, rank: Size, limit: Span) {
-  proved require @is_quiet_for(limit), every task in @critical { not task.ballot.is_open }
+  proved require @is_quiet_for(limit), every task in @critical { not task.ballot.is_voting }
   proved require @ready_optional.has(rank)
   claim old @now < @now <= old @now + limit, identical(@critical, old @critical)
 
@@ -449,7 +477,7 @@ spec fn Kernel.has_ended(self, job: Job) -> Bool {
 spec fn Kernel.task_of(self, job: Job) -> Critical {
   require job.task < @critical.size
 
-  @critical[@plan.rank_of(job.task)]
+  @critical[@plan.counted.rank_of(job.task)]
 }
 
 // Whether this is what the board gave as the job's input, either in this call or in an earlier one
@@ -457,13 +485,13 @@ spec fn Kernel.task_of(self, job: Job) -> Critical {
 spec fn Kernel.is_input(self, job: Job, input: [u8]) -> Bool {
   (any Board.read_input(asked, given) returned _ { asked == job and given == input })
     or any task in @critical {
-      task.ballot.is_open and task.ballot.job == job and task.input == input
+      task.ballot.is_open and task.ballot.job == job and task.job_input == input
     }
 }
 
 spec fn Kernel.has_inputs_since(self, start: Kernel) -> Bool {
   every task in @critical {
-    if task.ballot.is_open { start.is_input(task.ballot.job, task.input) }
+    if task.ballot.is_open { start.is_input(task.ballot.job, task.job_input) }
   }
 }
 
@@ -482,8 +510,8 @@ spec fn Kernel.has_counted_since(self, start: Kernel) -> Bool {
 
 spec fn Kernel.is_most_urgent(self, rank: Int) -> Bool {
   0 <= rank < @critical.size
-    and @critical[rank].ballot.is_open
-    and every higher in 0..rank { not @critical[higher].ballot.is_open }
+    and @critical[rank].ballot.is_voting
+    and every higher in 0..rank { not @critical[higher].ballot.is_voting }
 }
 
 spec fn Kernel.is_quiet_for(self, ticks: Int) -> Bool {

@@ -11,9 +11,10 @@ Wires is Board {
 
 with Board = Wires {}
 
-fn open_ballot() -> Ballot {
-  var ballot = Ballot.new(0, 2)
+fn open_ballot(stage_count: Size = 1) -> Ballot {
+  var ballot = Ballot.new(0, stage_count, 2)
   ballot.open(0)
+  ballot.begin_stage()
   ballot
 }
 
@@ -60,6 +61,18 @@ test "an earlier job's output has no vote" {
   _ = ballot.cast(1, [7, 8])
   ballot.expire(2)
   ballot.open(2)
+  ballot.begin_stage()
   expect ballot.cast(3, [7, 8]) == :run_again
   expect Board.publish never called and Board.withhold(reason: :late) called
+}
+
+test "only the last stage's output is published, and an earlier stage's has no vote in it" {
+  var ballot = open_ballot(stage_count: 2)
+  _ = ballot.cast(1, [7, 8])
+  expect ballot.cast(2, [7, 8]) == :agreed
+
+  ballot.begin_stage()
+  expect ballot.cast(3, [7, 8]) == :run_again
+  expect Board.publish never called
+  expect ballot.cast(4, [7, 8]) == :published
 }

@@ -1,39 +1,47 @@
-// Takes each job of one critical task through its runs.
+// Takes each job of one critical task through its stages, and each stage through its runs.
 import ./ballot { Ballot, Verdict, endings }
 import ../board { Board, Job }
 import ./faults { Damage }
 import ./schedule { Load }
-import ./task { CriticalTask }
+import ./staged_admission { StagedPlan, is_counted_as }
+import ./stages { Stage, StagedTask }
+import ./task { Timing }
 import ./time { Span, Ticks }
 
 pub type Critical {
-  pub readonly task: CriticalTask,
+  pub readonly task: StagedTask,
   pub readonly ballot: Ballot,
-  // The job's saved input. Only a release writes it.
+  // The stage's saved input. Only a release and the agreement of the stage before write it.
   pub readonly input: List<u8>,
   // What the run that's under way will hand to the ballot.
   output: List<u8>,
-  // How long one run of this job takes if nothing stops it.
+  // How long one run of this stage takes if nothing stops it.
   run_time: Span = 1,
   // How long the run that's under way has had.
   used: Ticks = 0,
   is_hung: Bool = false,
+  // What the board gave for the job.
+  pub readonly job_input: ProofOnly<List<u8>> = proof_only([]),
   pub readonly hits: ProofOnly<Hits> = proof_only(Hits {}),
+  // What admission counted the task as.
+  pub readonly counted: ProofOnly<Timing>,
 }
-  claim @input.size == @task.input_size and @output.size == @task.output_size
-  claim @ballot.output_size() == @task.output_size
-  claim 0 <= @hits.on_run <= @hits.on_job
+  claim @ballot.stage_count == @task.stages.size and is_counted_as(@task, @counted)
+  claim if @ballot.is_open { @job_input.size == @task.input_size }
+  claim 0 <= @hits.on_run <= @hits.on_stage <= @hits.most
 
   // Jobs are released a period apart, from the task's offset.
   claim @ballot.job.number >= 0
   claim if @ballot.job.number == 0 {
     not @ballot.is_open
   } else {
-    @task.timing.releases(@ballot.job.number, @ballot.job.released)
+    @task.releases(@ballot.job.number, @ballot.job.released)
   }
 
   claim every method {
-    identical(@task, old @task) and @ballot.job.task == old @ballot.job.task
+    identical(@task, old @task)
+      and @counted == old @counted
+      and @ballot.job.task == old @ballot.job.task
   }
 
   // The board hears of each job once, as it ends, and a job that has ended stays that way.
@@ -43,74 +51,104 @@ pub type Critical {
     }
   }
 
-  // The job's saved input decides how long its runs take.
-  claim if @ballot.is_open { @run_time == @task.ticks_for(@input) and @ticks_left() > 0 }
-
-  // A run that no fault has hit is a fresh one, whatever became of the runs before it.
-  claim if @ballot.is_open and @hits.on_run == 0 {
-    @output == @task.right_output(@input) and not @is_hung
+  // The first stage has the job's input, and a later one has whatever `advance` saw agreed.
+  claim if @ballot.is_open and @ballot.stage == 0 { @input == @job_input }
+  claim every method except [release, advance] {
+    @input == old @input and @job_input == old @job_input and @ballot.stage == old @ballot.stage
   }
 
-  // No run of a job that's over its cost has a vote, so it's withheld after two.
-  claim if @ballot.is_open and @is_over_cost() { @ballot.held_count == 0 and @ballot.runs <= 1 }
+  // Unless two faults have hit one stage, that's what the stages before make of the job's input.
+  claim if @ballot.is_open and @hits.most <= 1 {
+    @input == @task.after_stages(@ballot.stage, @job_input)
+  }
+
+  // The stage's saved input decides how long its runs take.
+  claim if @ballot.is_voting {
+    @run_time == @stage().ticks_for(@input) and @ticks_left() > 0
+  }
+
+  // A run that no fault has hit is a fresh one, whatever became of the runs before it.
+  claim if @ballot.is_voting and @hits.on_run == 0 { @output == @right_output() and not @is_hung }
+
+  // No run of a stage that's over its cost has a vote, so its job is withheld after two.
+  claim if @ballot.is_voting and @is_over_cost() { @ballot.held_count == 0 and @ballot.runs <= 1 }
 
   // Until a run that was hit has ended, the ballot has only the right output, from a first run.
-  claim if @ballot.is_open and not @is_over_cost() and @hits.on_job == @hits.on_run {
+  claim if @ballot.is_voting and not @is_over_cost() and @hits.on_stage == @hits.on_run {
     @ballot.held_count == @ballot.runs <= 1
-      and if @ballot.runs == 1 { @ballot.holds(@task.right_output(@input)) }
+      and if @ballot.runs == 1 { @ballot.holds(@right_output()) }
   }
 
   // After just one fault, a third run has the right output to agree with.
-  claim if @ballot.is_open and @hits.on_job <= 1 and @ballot.runs == 2 {
-    @ballot.holds(@task.right_output(@input))
+  claim if @ballot.is_voting and @hits.on_stage <= 1 and @ballot.runs == 2 {
+    @ballot.holds(@right_output())
   }
 
-  // The time that the schedule sets aside for a job covers the run that's under way.
-  claim if @ballot.is_open { @ticks_owed() >= @ticks_left() }
+  // The time that the schedule sets aside for a stage covers the run that's under way.
+  claim if @ballot.is_voting { @ticks_owed() >= @ticks_left() }
 
-// How many faults have hit the current job, and how many of them hit the run that's under way.
-pub spec data Hits { on_job: Int = 0, on_run: Int = 0 }
+// How many faults have hit the run that's under way and its stage, and the most that have hit any
+// one stage of the job.
+pub spec data Hits { on_run: Int = 0, on_stage: Int = 0, most: Int = 0 }
 
-pub fn Critical.new(position: Size, take task: CriticalTask) -> Critical {
-  ballot = Ballot.new(position, task.output_size)
-  input = List.filled(task.input_size, u8(0))
-  output = List.filled(task.output_size, u8(0))
-  Critical { task, ballot, input, output }
+// The buffers get room for the largest stage now, so that no job has to allocate.
+pub fn Critical.new(plan: StagedPlan, position: Size) -> Critical {
+  require position < plan.tasks.size
+
+  task = plan.tasks[position]
+  ballot = Ballot.new(position, task.stages.size, task.largest_output())
+  input = List.filled(task.largest_input(), u8(0))
+  output = List.filled(task.largest_output(), u8(0))
+  Critical { task, ballot, input, output, counted: proof_only(plan.counted.tasks[position].timing) }
 }
 
-// Saves the next job's input, and sets up its first run.
+// Saves the next job's input, for its first stage.
 pub fn Critical.release(edit self, now: Ticks) {
   proved require not @ballot.is_open, now == @next_release()
-  claim @ballot.is_open,
-    @ballot.job.released == now,
-    @ballot.job.number == old @ballot.job.number + 1
+  claim @ballot.is_open, @ballot.stage == 0, not @ballot.is_voting
+  claim @ballot.job.released == now, @ballot.job.number == old @ballot.job.number + 1
   claim Board.read_input.calls.size == 1
   claim before Board.read_input(_, input) {
-    every byte in input { byte == 0 }
+    input.size == old @task.input_size and every byte in input { byte == 0 }
   }
 
-  claim every Board.read_input(job, input) returned _ { job == @ballot.job and input == @input }
-  claim @hits.on_job == 0, @ticks_owed() == 2 * @task.timing.cost
+  claim every Board.read_input(job, input) returned _ { job == @ballot.job and input == @job_input }
+  claim @hits.most == 0
 
   @ballot.open(now)
   @hits = proof_only(Hits {})
-  @input.fill(0)
+  fill_with_zeros(edit @input, @task.input_size)
   Board.read_input(@ballot.job, edit @input)
-  @run_time = if @task.run_time is some(measure) { measure(@input) } else { @task.timing.cost }
-  compute_afresh(@task, @input, edit @output)
+  @job_input = proof_only(@input)
+}
+
+// Sets up the first run of the stage that the job is waiting for.
+pub fn Critical.begin_stage(edit self) {
+  proved require @ballot.is_open, not @ballot.is_voting
+  claim @ballot.is_voting, @ballot.job == old @ballot.job
+  claim @hits == Hits { most: old @hits.most }, @ticks_owed() == 2 * @stage().cost
+
+  @ballot.begin_stage()
+  @hits = proof_only(Hits { most: @hits.most })
+  stage = @task.stages[@ballot.stage]
+  @run_time = if stage.run_time is some(measure) { measure(@input) } else { stage.cost }
+  compute_afresh(stage, @input, edit @output)
   @used = 0
   @is_hung = false
 }
 
-// Whether this job needs longer than its task declared.
-pub fn Critical.is_over_cost(self) -> Bool { @run_time > @task.timing.cost }
+// The stage that's under way, or that the job is waiting for.
+pub fn Critical.stage(self) -> read Stage { @task.stages[@ballot.stage] }
 
-// How long this job would hold the processor if no fault hit it.
-pub fn Critical.fault_free_ticks(self) -> Int { 2 * min(@run_time, @task.timing.cost) }
+// Whether this stage needs longer than it declared.
+pub fn Critical.is_over_cost(self) -> Bool { @run_time > @stage().cost }
+
+// How long this stage would hold the processor if no fault hit it.
+pub fn Critical.fault_free_ticks(self) -> Int { 2 * min(@run_time, @stage().cost) }
 
 // Returns how long the run has until it finishes, or until it's stopped at its declared cost.
 pub fn Critical.ticks_left(self) -> Int {
-  (if @will_finish() { @run_time } else { @task.timing.cost }) - @used
+  (if @will_finish() { @run_time } else { @stage().cost }) - @used
 }
 
 pub fn Critical.is_in_third_run(self) -> Bool { @ballot.runs == 2 }
@@ -118,23 +156,32 @@ pub fn Critical.is_in_third_run(self) -> Bool { @ballot.runs == 2 }
 // Spoils the run that's under way. The kernel only finds out as it would on real hardware, when the
 // outputs differ or the run's time is up.
 pub fn Critical.suffer(edit self, damage: Damage) {
-  claim @input == old @input, @hits.on_job == old @hits.on_job + 1
-  claim if @ballot.is_open and old @hits.on_job == 0 {
-    @ticks_owed() == (old self).ticks_owed() + @task.timing.cost
+  claim @hits.on_stage == old @hits.on_stage + 1, @hits.most == max(old @hits.most, @hits.on_stage)
+  claim if @ballot.is_voting and old @hits.on_stage == 0 {
+    @ticks_owed() == (old self).ticks_owed() + @stage().cost
   }
 
-  @hits = proof_only(Hits { on_job: @hits.on_job + 1, on_run: @hits.on_run + 1 })
+  @hits = proof_only(
+    Hits {
+      on_run: @hits.on_run + 1,
+      on_stage: @hits.on_stage + 1,
+      most: max(@hits.most, @hits.on_stage + 1),
+    }
+  )
+
   match damage {
     :flip(bit) => if @output.size > 0 { @output[bit / 8 % @output.size] ^= u8(1) << (bit % 8) }
     :hang => @is_hung = true
   }
 }
 
-// Gives the run some time. If that ends it, this returns what became of the job.
+// Gives the run some time. If that ends it, this returns what became of the stage.
 pub fn Critical.advance(edit self, ticks: Ticks, until: Ticks) -> Verdict? {
-  require @ballot.is_open, ticks <= @ticks_left()
-  claim @input == old @input, @hits.on_job == old @hits.on_job
-  claim @ballot.job == old @ballot.job, @ballot.is_open == (result is none or result == :run_again)
+  require @ballot.is_voting, ticks <= @ticks_left()
+  claim @job_input == old @job_input, @ballot.job == old @ballot.job
+  claim @hits.on_stage == old @hits.on_stage, @hits.most == old @hits.most
+  claim @ballot.is_voting == (result is none or result == :run_again)
+  claim @ballot.is_open == (@ballot.is_voting or result == :agreed)
   claim Board.publish.calls.size == Int(result == :published)
   claim Board.withhold.calls.size == Int(result == :withheld)
   claim @ticks_owed() <= (old self).ticks_owed() - ticks
@@ -144,18 +191,27 @@ pub fn Critical.advance(edit self, ticks: Ticks, until: Ticks) -> Verdict? {
     if old @hits.on_run == 0 { output == (old self).right_output() }
   }
 
-  // One fault can't make the job publish a wrong output, or keep it from publishing.
+  // Nothing unchecked is handed on: the next stage gets what this run and an earlier one both gave.
+  claim @ballot.stage == old @ballot.stage + Int(result == :agreed)
+  claim if result == :agreed {
+    @input == old @output and (old @ballot).holds(@input)
+  } else {
+    @input == old @input
+  }
+
+  // One fault in each stage can't make the job publish a wrong output, or keep it from publishing.
   claim before Board.publish(job, at, output) {
     job == old @ballot.job
       and at == until
-      and if old @hits.on_job <= 1 { output == (old self).right_output() }
+      and old @ballot.stage == old @task.stages.size - 1
+      and if old @hits.most <= 1 { output == (old @task).right_output(old @job_input) }
   }
 
   claim before Board.withhold(job, at, reason) {
     job == old @ballot.job
       and at == until
       and reason == :no_match
-      and (old @hits.on_job > 1 or (old self).is_over_cost())
+      and (old @hits.most > 1 or (old @task).is_over_cost(old @job_input))
   }
 
   if ticks < @ticks_left() {
@@ -165,18 +221,21 @@ pub fn Critical.advance(edit self, ticks: Ticks, until: Ticks) -> Verdict? {
 
   verdict = if @will_finish() { @ballot.cast(until, @output) } else { @ballot.abstain(until) }
   if verdict == :run_again {
-    compute_afresh(@task, @input, edit @output)
+    compute_afresh(@task.stages[@ballot.stage], @input, edit @output)
     @used = 0
     @is_hung = false
-    @hits = proof_only(Hits { on_job: @hits.on_job })
+    @hits = proof_only(Hits { ..@hits, on_run: 0 })
+  } else if verdict == :agreed {
+    @input.clear()
+    @input.extend(@output)
   }
 
   verdict
 }
 
 pub fn Critical.expire(edit self, now: Ticks) {
-  proved require @ballot.is_open
-  claim not @ballot.is_open, @ballot.job == old @ballot.job, @input == old @input
+  proved require @ballot.is_voting
+  claim not @ballot.is_open, @ballot.job == old @ballot.job
   claim Board.withhold.calls.size == 1
 
   @ballot.expire(now)
@@ -185,45 +244,60 @@ pub fn Critical.expire(edit self, now: Ticks) {
 fn Critical.will_finish(self) -> Bool { not @is_hung and not @is_over_cost() }
 
 // The whole calculation is done here, and the simulated time that it takes passes afterward.
-fn compute_afresh(task: CriticalTask, input: [u8], edit output: List<u8>) {
-  proved require output.size == task.output_size
-  claim output == task.right_output(input), output.size == task.output_size
+fn compute_afresh(stage: Stage, input: [u8], edit output: List<u8>) {
+  claim output == stage.right_output(input)
 
-  output.fill(0)
-  task.compute(input, edit output)
+  fill_with_zeros(edit output, stage.output_size)
+  stage.compute(input, edit output)
+}
+
+fn fill_with_zeros(edit buffer: List<u8>, size: Size) {
+  buffer.clear()
+  buffer.grow_to(size, 0)
 }
 
 pub spec fn Critical.next_release(self) -> Int {
-  if @ballot.job.number == 0 {
-    @task.timing.offset
+  if @ballot.job.number == 0 { @task.offset } else { @ballot.job.released + @task.period }
+}
+
+// When the stage's slot starts, which is when it began or is to begin.
+pub spec fn Critical.slot_start(self) -> Int { @ballot.job.released + @ballot.stage * @task.slot() }
+
+pub spec fn Critical.slot_end(self) -> Int { @slot_start() + @task.slot() }
+
+// The soonest that another of the task's stages can begin, in this job or the next.
+pub spec fn Critical.next_start(self) -> Int {
+  if @ballot.is_open and not @ballot.is_voting { return @slot_start() }
+  if @ballot.is_open and @ballot.stage + 1 < @ballot.stage_count {
+    @slot_end()
   } else {
-    @ballot.job.released + @task.timing.period
+    @next_release()
   }
 }
 
 pub spec fn Critical.has_ended(self, job: Job) -> Bool {
   job.task == @ballot.job.task
-    and @task.timing.releases(job.number, job.released)
+    and @task.releases(job.number, job.released)
     and (job.number < @ballot.job.number
       or job.number == @ballot.job.number and not @ballot.is_open)
 }
 
-// The most time that the job needs, if it's hit by at most one fault and that has come already.
+// The most time that the stage needs, if it's hit by at most one fault and that has come already.
 pub spec fn Critical.ticks_owed(self) -> Int {
-  runs = if @hits.on_job == 0 { 2 } else { 3 }
-  if @ballot.is_open { (runs - @ballot.runs) * @task.timing.cost - @used } else { 0 }
+  runs = if @hits.on_stage == 0 { 2 } else { 3 }
+  if @ballot.is_voting { (runs - @ballot.runs) * @stage().cost - @used } else { 0 }
 }
 
 pub spec fn Critical.load(self) -> Load {
-  Load { timing: @task.timing, next_release: @next_release(), left: @ticks_owed() }
+  Load { timing: @counted, next_release: @next_start(), left: @ticks_owed() }
 }
 
-pub spec fn Critical.right_output(self) -> [u8] { @task.right_output(@input) }
+// What the stage should make of its saved input.
+pub spec fn Critical.right_output(self) -> [u8] { @stage().right_output(@input) }
 
 // A job that was due to be released before the next one has ended, unless it's the one that's open.
 pub proof fn earlier_jobs_have_ended(critical: Critical, job: Job) {
-  require job.task == critical.ballot.job.task,
-    critical.task.timing.releases(job.number, job.released)
+  require job.task == critical.ballot.job.task, critical.task.releases(job.number, job.released)
   claim job.released >= critical.next_release()
     or critical.has_ended(job)
     or critical.ballot.is_open and job == critical.ballot.job

@@ -4,13 +4,13 @@ pub data Report {
   // Critical jobs that were released. Each is published, withheld or still open.
   released: Int = 0,
   published: Int = 0,
-  // Published jobs that a third run decided.
+  // Stages that a third run decided, even if their job was later withheld.
   corrections: Int = 0,
-  // Jobs that were withheld because no two of their runs matched.
+  // Jobs that were withheld because no two runs of a stage matched.
   withheld_no_match: Int = 0,
-  // Jobs that were withheld because their deadline came first.
+  // Jobs that were withheld because a stage was undecided as its slot ended.
   withheld_late: Int = 0,
-  // Jobs that needed longer than their declared cost.
+  // Jobs in which a stage began that needed longer than its declared cost.
   over_cost: Int = 0,
 
   // Faults that have struck, and those of them that came sooner after the last than the plan

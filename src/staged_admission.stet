@@ -3,6 +3,7 @@
 // A task's stages begin at least a slot apart, even from one job to the next. So they never ask
 // more of the processor than the costliest would if it were released once every slot.
 import ./admission { Plan, Refusal }
+import ../board { Job }
 import ./stages { StagedTask }
 import ./task { CriticalTask, Timing }
 import ./time { Span }
@@ -75,6 +76,20 @@ pub fn StagedPlan.admit(tasks: [StagedTask], fault_spacing: Span) -> StagedPlan 
   }
 }
 
+// The same plan, with each task as a list of one stage.
+pub fn StagedPlan.of(plan: Plan) -> StagedPlan {
+  claim identical(result.tasks, plan.tasks.map(StagedTask.of))
+  claim result.fault_spacing == plan.fault_spacing and result.response_times == plan.response_times
+
+  StagedPlan {
+    tasks: plan.tasks.map(StagedTask.of),
+    fault_spacing: plan.fault_spacing,
+    ranking: plan.ranking,
+    response_times: plan.response_times,
+    counted: proof_only(plan),
+  }
+}
+
 // Admission reads nothing of the result but its timing.
 fn count_as_ordinary(task: StagedTask) -> CriticalTask {
   require task.slot() > 0
@@ -96,4 +111,26 @@ pub spec fn is_counted_as(task: StagedTask, timing: Timing) -> Bool {
     and timing.period == (if task.stages.size == 1 { task.period } else { task.slot() })
     and (every stage in task.stages { stage.cost <= timing.cost })
     and any stage in task.stages { stage.cost == timing.cost }
+}
+
+// Whether this is one of the jobs that the plan calls for.
+pub spec fn StagedPlan.releases(self, job: Job) -> Bool {
+  job.task < @tasks.size and @tasks[job.task].releases(job.number, job.released)
+}
+
+// Whether the plan calls for this job, and it may end at this time.
+pub spec fn StagedPlan.is_by_deadline(self, job: Job, at: Int) -> Bool {
+  @releases(job) and job.released < at <= job.released + @tasks[job.task].deadline
+}
+
+// Whether the plan calls for this job, and promises no more than an output at this time.
+pub spec fn StagedPlan.is_in_time(self, job: Job, at: Int) -> Bool {
+  @is_by_deadline(job, at) and at <= job.released + @response_times[job.task]
+}
+
+// Whether the plan calls for this job, and the slot of one of its stages ends at this time.
+pub spec fn StagedPlan.is_slot_end(self, job: Job, at: Int) -> Bool {
+  @releases(job) and any stage in 0..@tasks[job.task].stages.size {
+    at == job.released + (stage + 1) * @tasks[job.task].slot()
+  }
 }

@@ -41,3 +41,52 @@ pub fn StagedTask.slot(self) -> Ticks {
 
   @deadline / @stages.size
 }
+
+// The most bytes that any stage is given.
+pub fn StagedTask.largest_input(self) -> Size {
+  max(@input_size, @stages[..@stages.size - 1].map(stage => stage.output_size).max() else 0)
+}
+
+pub fn StagedTask.largest_output(self) -> Size {
+  @stages.map(stage => stage.output_size).max() else panic("a task has at least one stage")
+}
+
+// What a run that no fault touches makes of this input. Only claims call this. Keep it apart from
+// the kernel's own code, which they compare with it.
+pub fn Stage.right_output(self, input: [u8]) -> List<u8> {
+  var output = List.filled(@output_size, u8(0))
+  @compute(input, edit output)
+  output
+}
+
+// How long a run that no fault touches needs for this input.
+pub spec fn Stage.ticks_for(self, input: [u8]) -> Int {
+  if @run_time is some(measure) { measure(input) } else { @cost }
+}
+
+// What the first `count` stages make of a job's input, one after another, if no fault touches them.
+pub spec fn StagedTask.after_stages(self, count: Int, input: [u8]) -> [u8] {
+  require count <= @stages.size
+
+  if count <= 0 {
+    input
+  } else {
+    @stages[count - 1].right_output(@after_stages(count - 1, input))
+  }
+}
+
+pub spec fn StagedTask.right_output(self, input: [u8]) -> [u8] {
+  @after_stages(@stages.size, input)
+}
+
+// Whether some stage needs longer than it declared, for what this input gives it.
+pub spec fn StagedTask.is_over_cost(self, input: [u8]) -> Bool {
+  any index, stage in @stages { stage.ticks_for(@after_stages(index, input)) > stage.cost }
+}
+
+// Whether this is the time at which the task releases the job of this number.
+pub spec fn StagedTask.releases(self, number: Int, at: Int) -> Bool {
+  opaque
+
+  number >= 1 and at == @offset + (number - 1) * @period
+}

@@ -1,0 +1,137 @@
+import rerun { Damage, Fault, Kernel, Report, Span, Stage, StagedPlan, StagedTask, Ticks, Timing }
+import rerun/board { Board, Job, OptionalEnd, Withheld }
+
+// This board gives every job an input of 20.
+type Sensor {}
+
+Sensor is Board {
+  fn read_input(self, _job: Job, edit input: [u8]) { input[0] = 20 }
+  fn publish(self, _job: Job, _now: Ticks, _output: [u8]) {}
+  fn withhold(self, _job: Job, _now: Ticks, _reason: Withheld) {}
+  fn end_optional(self, _job: Job, _now: Ticks, _end: OptionalEnd) {}
+}
+
+with Board = Sensor {}
+
+// Each of these lists the time of an ending, and what the board was told then.
+fn published() -> List<(Ticks, List<u8>)> {
+  Board.publish.calls.map(call => (call.args.now, call.args.output))
+}
+
+fn withheld() -> List<(Ticks, Withheld)> {
+  Board.withhold.calls.map(call => (call.args.now, call.args.reason))
+}
+
+fn optional_ends() -> List<(Ticks, OptionalEnd)> {
+  Board.end_optional.calls.map(call => (call.args.now, call.args.end))
+}
+
+fn add_one(input: [u8], edit output: [u8]) { output[0] = input[0] +% 1 }
+fn double(input: [u8], edit output: [u8]) { output[0] = input[0] *% 2 }
+fn subtract_three(input: [u8], edit output: [u8]) { output[0] = input[0] -% 3 }
+
+// Its right output is 39.
+fn chain(period: Span = 30, deadline: Span = 30) -> StagedTask {
+  stages = [
+    Stage { cost: 2, output_size: 1, compute: add_one },
+    Stage { cost: 3, output_size: 1, compute: double },
+    Stage { cost: 1, output_size: 1, compute: subtract_three },
+  ]
+
+  StagedTask { period, deadline, input_size: 1, stages }
+}
+
+// Its right output is 21.
+fn ordinary(deadline: Span, offset: Ticks = 0) -> StagedTask {
+  StagedTask { period: 60, deadline, offset, input_size: 1, stages: [chain().stages[0]] }
+}
+
+const chore = Timing { period: 30, deadline: 30, cost: 18 }
+
+fn start(
+  tasks: [StagedTask],
+  fault_spacing: Span = 10,
+  faults: [(Ticks, Damage)] = [],
+  optional: [Timing] = [],
+) -> Kernel {
+  var kernel = Kernel.staged(StagedPlan.admit(tasks, fault_spacing), optional)
+  for (at, damage) in faults { kernel.inject(Fault { at, damage }) }
+  kernel
+}
+
+test "each stage begins with its slot, and optional work has the time between" {
+  var kernel = start([chain()], optional: [chore]), busy = List<Int>()
+  for tick in 0..30 {
+    kernel.run_until(tick + 1)
+    if kernel.report.critical_ticks > busy.size { busy.push(tick) }
+  }
+
+  expect busy == [0, 1, 2, 3, 10, 11, 12, 13, 14, 15, 20, 21]
+  expect Board.read_input.calls.size == 1 and published() == [(22, [39])]
+  expect optional_ends() == [(30, :finished)]
+  expect kernel.report.critical_ticks == 12 and kernel.report.optional_ticks == 18
+}
+
+test "a fault in every stage is corrected in each" {
+  faults: List<(Ticks, Damage)> = [(0, :flip(0)), (10, :flip(0)), (20, :hang)]
+  var kernel = start([chain()], faults: faults, optional: [chore])
+  kernel.run_until(31)
+  expect published() == [(23, [39])] and optional_ends() == [(30, :dropped)]
+
+  report = kernel.report
+  expect report.published == 1 and report.corrections == 3 and report.faults_too_close == 0
+  expect report.third_run_ticks == 6 and report.displaced_ticks == 6
+}
+
+test "a stage with no match withholds its job at once, and the next job starts afresh" {
+  var kernel = start([chain()], faults: [(10, :flip(0)), (13, :flip(1))])
+  kernel.run_until(60)
+  expect withheld() == [(19, :no_match)] and Board.withhold.calls[0].args.job.number == 1
+  expect published() == [(52, [39])] and Board.publish.calls[0].args.job.number == 2
+  expect kernel.report.corrections == 0 and kernel.report.critical_ticks == 25
+}
+
+fn four_ticks(_input: [u8]) -> Span { 4 }
+
+test "a stage that's over its cost is stopped at it, and counts once it has begun" {
+  var task = chain()
+  task.stages[1].run_time = four_ticks
+  var kernel = start([task])
+  kernel.run_until(10)
+  expect kernel.report.over_cost == 0
+
+  kernel.run_until(30)
+  report = kernel.report
+  expect withheld() == [(16, :no_match)] and published().is_empty()
+  expect report.released == 1 and report.over_cost == 1 and report.critical_ticks == 10
+}
+
+test "a staged task outranks an ordinary one by its slot" {
+  var kernel = start([ordinary(30), chain(60, 60)], 20)
+  kernel.run_until(60)
+  expect published() == [(8, [21]), (42, [39])]
+}
+
+test "a stage may be agreed exactly as its slot ends" {
+  var kernel = start([ordinary(6, offset: 13), chain(60, 39)], 13, [(19, :flip(0))])
+  kernel.run_until(25)
+  expect kernel.report.corrections == 0
+
+  kernel.run_until(26)
+  expect kernel.report.corrections == 1
+
+  kernel.run_until(60)
+  expect published() == [(17, [21]), (28, [39])] and withheld().is_empty()
+}
+
+test "a stage that's undecided as its slot ends makes its job late" {
+  var kernel = start([ordinary(6, offset: 13), chain(60, 39)], 13, [(13, :flip(0)), (19, :flip(0))])
+  kernel.run_until(26)
+  expect published() == [(19, [21])] and withheld().is_empty()
+
+  kernel.run_until(27)
+  expect withheld() == [(26, :late)]
+
+  kernel.run_until(60)
+  expect published().size == 1 and kernel.report.critical_ticks == 17
+}
