@@ -2,16 +2,31 @@
 // runs any tasks, whether or not they would be admitted.
 import rerun { Fault, Report, Span, Ticks, Timing }
 import rerun/board { Job }
-import ./rig { Event, choose_run_time, input_of, right_output }
+import ./rig { Event, choose_run_time, input_of, stage_output }
 
-// Each job's input chooses one of the `run_times`.
-pub data Work { timing: Timing, run_times: List<Span>, input_size: Size = 2, output_size: Size = 2 }
+// A stage, whose input chooses one of the `run_times`.
+pub data Step { cost: Span, run_times: List<Span>, output_size: Size = 2 }
 
-pub fn Work.run_time(self, job: Job) -> Span {
-  choose_run_time(input_of(job, @input_size), @run_times)
+// An ordinary task, which is the first stage of any that follow it.
+pub data Work {
+  timing: Timing,
+  run_times: List<Span>,
+  input_size: Size = 2,
+  output_size: Size = 2,
+  later_steps: List<Step> = [],
 }
 
-pub fn Work.output(self, job: Job) -> List<u8> { right_output(job, @input_size, @output_size) }
+pub fn Work.steps(self) -> List<Step> {
+  [Step { cost: @timing.cost, run_times: @run_times, output_size: @output_size }] + @later_steps
+}
+
+pub fn Work.slot(self) -> Int { @timing.deadline / (1 + @later_steps.size) }
+
+pub fn Work.output(self, job: Job) -> List<u8> {
+  var bytes = input_of(job, @input_size)
+  for position, step in @steps() { bytes = stage_output(position, bytes, step.output_size) }
+  bytes
+}
 
 pub data Scenario {
   critical: List<Work>,
@@ -25,12 +40,17 @@ pub data Outcome {
   events: List<Event> = [],
   reads: List<(Job, Size)> = [],
   report: Report = Report {},
-  busy: Set<Int> = Set(),
+  // The times by which every stage that has begun is decided. Only the model can tell these.
+  lulls: List<Int> = [],
 }
 
-// `results` has an entry for each run that has ended, which is none if the run was stopped.
+// `began` is when the stage began, or is to begin. `results` has an entry for each of its runs that
+// has ended, which is none if the run was stopped.
 type OpenJob {
   job: Job,
+  stage: Size = 0,
+  began: Int = 0,
+  input: List<u8> = [],
   used: Int = 0,
   flipped: List<Int> = [],
   is_hung: Bool = false,
@@ -38,32 +58,39 @@ type OpenJob {
 }
 
 pub fn predict(scenario: Scenario) -> Outcome {
-  calm = follow(Scenario { ..scenario, faults: [] }, Set())
-  follow(scenario, calm.busy)
-}
-
-fn follow(scenario: Scenario, busy_without_faults: Set<Int>) -> Outcome {
   var outcome = Outcome {}
   var critical = List<OpenJob?>.filled(scenario.critical.size, none)
   var optional = List<OpenJob?>.filled(scenario.optional.size, none)
   by_urgency = List
     .filled_by(critical.size, task => Size(task))
-    .sorted_by(task => (scenario.critical[task].timing.deadline, task))
+    .sorted_by(task => (scenario.critical[task].slot(), task))
+
+  // The ticks that the stages which really began would take, had no fault hit their runs.
+  var busy_without_faults = Set<Int>()
+  var over_cost = Set<(Int, Int)>()
 
   for now in 0..scenario.end {
+    if not critical.any(job => job is some(open) and open.began < now) { outcome.lulls.push(now) }
+
     for task in by_urgency {
       work = scenario.critical[task]
-      if critical[task] is some(open) and now == open.job.released + work.timing.deadline {
+      if critical[task] is some(open) and now == open.began + work.slot() {
         outcome.events.push(:withheld(open.job, now, :late))
         outcome.report.withheld_late += 1
         critical[task] = none
       }
 
       if released_at(task, work.timing, now) is some(job) {
-        critical[task] = OpenJob { job }
+        critical[task] = OpenJob { job, began: now, input: input_of(job, work.input_size) }
         outcome.reads.push((job, work.input_size))
         outcome.report.released += 1
-        if work.run_time(job) > work.timing.cost { outcome.report.over_cost += 1 }
+      }
+
+      if critical[task] is some(open) and now == open.began {
+        step = work.steps()[open.stage]
+        run_time = choose_run_time(open.input, step.run_times)
+        if run_time > step.cost { over_cost.add((task, open.job.number)) }
+        book_ticks(edit busy_without_faults, now, 2 * min(run_time, step.cost))
       }
     }
 
@@ -78,8 +105,8 @@ fn follow(scenario: Scenario, busy_without_faults: Set<Int>) -> Outcome {
     }
 
     waiting = optional.find_where(open => open is not none)
-    if by_urgency.first_where(task => critical[task] is not none) is some(task) {
-      outcome.busy.add(now)
+    if by_urgency.first_where(task => critical[task] is some(open) and open.began <= now)
+        is some(task) {
       if waiting is not none and not busy_without_faults.has(now) {
         outcome.report.displaced_ticks += 1
       }
@@ -101,6 +128,7 @@ fn follow(scenario: Scenario, busy_without_faults: Set<Int>) -> Outcome {
     }
   }
 
+  outcome.report.over_cost = over_cost.size
   times = scenario.faults.map(fault => fault.at).filter(at => at < scenario.end).sorted()
   outcome.report.faults = times.size
   for i in 1..times.size {
@@ -110,6 +138,15 @@ fn follow(scenario: Scenario, busy_without_faults: Set<Int>) -> Outcome {
   outcome
 }
 
+// Marks the first `count` free ticks, of `from` or later, as busy.
+fn book_ticks(edit busy: Set<Int>, from: Int, count: Int) {
+  var at = from
+  for _ in 0..count {
+    while busy.has(at) { at += 1 }
+    busy.add(at)
+  }
+}
+
 fn released_at(task: Size, timing: Timing, now: Ticks) -> Job? {
   if now < timing.offset or (now - timing.offset) % timing.period != 0 { return none }
   Job { task, number: (now - timing.offset) / timing.period + 1, released: now }
@@ -117,25 +154,37 @@ fn released_at(task: Size, timing: Timing, now: Ticks) -> Job? {
 
 // Runs a critical job for one tick, and returns whether that ended it.
 fn tick(edit open: OpenJob, work: Work, faults: [Fault], now: Int, edit outcome: Outcome) -> Bool {
+  step = work.steps()[open.stage]
   outcome.report.critical_ticks += 1
   if open.results.size == 2 { outcome.report.third_run_ticks += 1 }
   for fault in faults.filter(fault => fault.at == now) {
     match fault.damage {
-      :flip(bit) => if work.output_size > 0 { open.flipped.push(bit % (8 * work.output_size)) }
+      :flip(bit) => if step.output_size > 0 { open.flipped.push(bit % (8 * step.output_size)) }
       :hang => open.is_hung = true
     }
   }
 
   open.used += 1
-  has_finished = open.used == work.run_time(open.job) and not open.is_hung
-  if not has_finished and open.used < work.timing.cost { return false }
+  has_finished = open.used == choose_run_time(open.input, step.run_times) and not open.is_hung
+  if not has_finished and open.used < step.cost { return false }
 
-  var output = work.output(open.job)
+  var output = stage_output(open.stage, open.input, step.output_size)
   for bit in open.flipped { output[bit / 8] ^= u8(1) << (bit % 8) }
   if has_finished and open.results.has(output) {
+    if open.results.size == 2 { outcome.report.corrections += 1 }
+    if open.stage < work.later_steps.size {
+      open = OpenJob {
+        job: open.job,
+        stage: open.stage + 1,
+        began: open.began + work.slot(),
+        input: output,
+      }
+
+      return false
+    }
+
     outcome.events.push(:published(open.job, now + 1, output))
     outcome.report.published += 1
-    if open.results.size == 2 { outcome.report.corrections += 1 }
     return true
   }
 
@@ -146,6 +195,6 @@ fn tick(edit open: OpenJob, work: Work, faults: [Fault], now: Int, edit outcome:
     return true
   }
 
-  open = OpenJob { job: open.job, results }
+  open = OpenJob { ..open, used: 0, flipped: [], is_hung: false, results }
   false
 }

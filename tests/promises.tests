@@ -1,12 +1,14 @@
 // What the package promises, judged by what reaches the board.
-import random
+import random { Rng }
 import rerun { Fault, Span, Timing }
 import ./model { Outcome, Scenario, Work, predict }
 import ./rig { Event }
-import ./scenarios { as_declared, draw_damage, draw_timing, observe, plan_of, stormy }
+import ./scenarios {
+  as_declared, draw_damage, draw_timing, observe, plan_of, staged_plan_of, stormy,
+}
 
 fn expect_every_job_right_and_on_time(scenario: Scenario) {
-  plan = plan_of(scenario.critical, scenario.fault_spacing)
+  plan = staged_plan_of(scenario.critical, scenario.fault_spacing)
   var published = List.filled(scenario.critical.size, 0)
   for event in observe(scenario).events {
     expect event is not :withheld(_, _, _)
@@ -25,7 +27,10 @@ fn expect_every_job_right_and_on_time(scenario: Scenario) {
 
 test "admitted jobs publish the right output on time, while all is as declared" (seed: u64) {
   var rng = random.new(seed)
-  for _ in 0..10 { expect_every_job_right_and_on_time(as_declared(edit rng)) }
+  most_stages = each(1, 4)
+  for _ in 0..10 {
+    expect_every_job_right_and_on_time(as_declared(edit rng, most_stages))
+  }
 }
 
 fn full_cost(timing: Timing) -> Work { Work { timing, run_times: [timing.cost] } }
@@ -91,7 +96,7 @@ fn critical_events(outcome: Outcome) -> List<Event> {
 
 test "optional work changes nothing for critical jobs, and fills all other time" (seed: u64) {
   var rng = random.new(seed)
-  scenario = stormy(edit rng)
+  scenario = stormy(edit rng, each(1, 4))
   alone = observe(Scenario { ..scenario, optional: [] })
   expect critical_events(observe(scenario)) == alone.events
 
@@ -102,7 +107,7 @@ test "optional work changes nothing for critical jobs, and fills all other time"
 }
 
 test "all the optional time that faults cost is reported as displaced" (seed: u64) {
-  var rng = random.new(seed), scenario = as_declared(edit rng)
+  var rng = random.new(seed), scenario = as_declared(edit rng, each(1, 4))
   is_always_waiting = each(false, true)
   if is_always_waiting {
     scenario.optional.push(Timing { period: 7, deadline: 7, cost: 8 })
@@ -117,7 +122,7 @@ test "all the optional time that faults cost is reported as displaced" (seed: u6
 
 test "in any storm, each job ends exactly once, by its deadline" (seed: u64) {
   var rng = random.new(seed)
-  scenario = stormy(edit rng)
+  scenario = stormy(edit rng, each(1, 4))
   var ended = List.filled(scenario.critical.size, 0)
   outcome = observe(scenario)
   for event in outcome.events {
@@ -150,21 +155,38 @@ fn first_lull(outcome: Outcome, from: Int, end: Int) -> Int? {
   none
 }
 
-test "after a storm, the promise holds again from the first moment with no job open" (seed: u64) {
-  var rng = random.new(seed), scenario = as_declared(edit rng)
-  storm_end = 80
+const storm_end = 80
+
+fn with_early_storm(edit rng: Rng, most_stages: Size) -> Scenario {
+  var scenario = as_declared(edit rng, most_stages)
   for _ in 0..rng.below(80) {
     scenario.faults.push(Fault { at: rng.below(storm_end), damage: draw_damage(edit rng) })
   }
 
-  plan = plan_of(scenario.critical, scenario.fault_spacing)
-  outcome = observe(scenario)
-  lull = first_lull(outcome, storm_end, scenario.end) else panic("the kernel never catches up")
-  for event in outcome.events {
-    if event is :withheld(job, _, _) { expect job.released < lull }
-    if event is :published(job, now, output) and job.released >= lull {
+  scenario
+}
+
+fn expect_recovery_from(lull: Int?, scenario: Scenario) {
+  from = lull else panic("the kernel never catches up")
+  plan = staged_plan_of(scenario.critical, scenario.fault_spacing)
+  for event in observe(scenario).events {
+    if event is :withheld(job, _, _) { expect job.released < from }
+    if event is :published(job, now, output) and job.released >= from {
       expect output == scenario.critical[job.task].output(job)
       expect now - job.released <= plan.response_times[job.task]
     }
   }
+}
+
+test "after a storm, the promise holds again from the first moment with no job open" (seed: u64) {
+  var rng = random.new(seed)
+  scenario = with_early_storm(edit rng, 1)
+  expect_recovery_from(first_lull(observe(scenario), storm_end, scenario.end), scenario)
+}
+
+// Some job may always be waiting between its stages, so there may be no moment with none open.
+test "with stages, it holds again from the first moment with no stage undecided" (seed: u64) {
+  var rng = random.new(seed)
+  scenario = with_early_storm(edit rng, 4)
+  expect_recovery_from(predict(scenario).lulls.first_where(at => at >= storm_end), scenario)
 }

@@ -1,5 +1,5 @@
 // A board that records what it's told, and tasks to run on it.
-import rerun { CriticalTask, Span, Ticks, Timing }
+import rerun { CriticalTask, Span, Stage, Ticks, Timing }
 import rerun/board { Board, Job, OptionalEnd, Withheld }
 
 // Each case holds the job and the time.
@@ -46,27 +46,32 @@ pub fn input_of(job: Job, size: Size) -> List<u8> {
 }
 
 pub fn right_output(job: Job, input_size: Size = 2, output_size: Size = 2) -> List<u8> {
+  stage_output(0, input_of(job, input_size), output_size)
+}
+
+pub fn stage_output(stage: Size, input: [u8], output_size: Size) -> List<u8> {
   var output = List.filled(output_size, u8(0))
-  calculate(input_of(job, input_size), edit output)
+  calculate(input, edit output, stage)
   output
 }
 
 // This adds to its output, so it goes wrong unless each run starts with zeros. It reads its
-// input from the end, so it also goes wrong if that has the wrong size.
-fn calculate(input: [u8], edit output: [u8]) {
+// input from the end, so it also goes wrong if that has the wrong size. No stage can stand in for
+// another, since each adds its own position.
+fn calculate(input: [u8], edit output: [u8], stage: Size) {
   for at in 0..output.size {
     byte = if input.is_empty() { u8(1) } else { input[input.size - 1 - at % input.size] }
-    output[at] = output[at] +% if at % 2 == 0 { byte } else { ~byte }
+    output[at] = output[at] +% u8.wrap(stage) +% if at % 2 == 0 { byte } else { ~byte }
   }
 }
 
-// Lets a job's input choose how long its runs take.
+// Lets a stage's input choose how long its runs take.
 pub fn choose_run_time(input: [u8], run_times: [Span]) -> Span {
   run_times[input.sum(byte => Int(byte)) % run_times.size]
 }
 
 pub fn task_of(timing: Timing) -> CriticalTask {
-  CriticalTask { timing, input_size: 2, output_size: 2, compute: calculate }
+  CriticalTask { timing, input_size: 2, output_size: 2, compute: calculate(_, _, 0) }
 }
 
 // A task whose jobs are due at the next release.
@@ -77,4 +82,14 @@ pub fn task(period: Span, cost: Span, offset: Ticks = 0) -> CriticalTask {
 // The same task, with runs that really take one of these times.
 pub fn taking(task: CriticalTask, run_times: List<Span>) -> CriticalTask {
   CriticalTask { ..task, run_time: choose_run_time(_, run_times) }
+}
+
+// A stage for this position in its task, whose runs really take one of these times.
+pub fn stage_of(position: Size, cost: Span, output_size: Size, run_times: List<Span>) -> Stage {
+  Stage {
+    cost,
+    output_size,
+    compute: calculate(_, _, position),
+    run_time: choose_run_time(_, run_times),
+  }
 }

@@ -1,23 +1,51 @@
 // Draws scenarios from a seed, and runs them on the real kernel.
 import random { Rng }
-import rerun { CriticalTask, Damage, Fault, Kernel, Plan, Report, Span, Timing }
+import rerun {
+  CriticalTask, Damage, Fault, Kernel, Plan, Report, Span, StagedPlan, StagedTask, Timing,
+}
 import rerun/board { Board, Job }
-import ./model { Outcome, Scenario, Work }
-import ./rig { Event, Recorder, taking, task_of }
+import ./model { Outcome, Scenario, Step, Work }
+import ./rig { Event, Recorder, stage_of, taking, task_of }
 
-pub fn plan_of(critical: [Work], fault_spacing: Span) -> Plan {
-  tasks = critical.map(work => CriticalTask {
+fn first_stage_of(work: Work) -> CriticalTask {
+  CriticalTask {
     ..taking(task_of(work.timing), work.run_times),
     input_size: work.input_size,
     output_size: work.output_size,
+  }
+}
+
+pub fn plan_of(critical: [Work], fault_spacing: Span) -> Plan {
+  require critical.all(work => work.later_steps.is_empty())
+
+  Plan.admit(critical.map(first_stage_of), fault_spacing)
+}
+
+pub fn staged_plan_of(critical: [Work], fault_spacing: Span) -> StagedPlan {
+  tasks = critical.map(work => {
+    var task = StagedTask.of(first_stage_of(work))
+    for step in work.later_steps {
+      task.stages.push(stage_of(task.stages.size, step.cost, step.output_size, step.run_times))
+    }
+
+    task
   })
 
-  Plan.admit(tasks, fault_spacing)
+  StagedPlan.admit(tasks, fault_spacing)
+}
+
+// Tasks that are all ordinary go the way that a program without stages would send them.
+fn kernel_for(scenario: Scenario) -> Kernel {
+  if scenario.critical.all(work => work.later_steps.is_empty()) {
+    Kernel.new(plan_of(scenario.critical, scenario.fault_spacing), scenario.optional)
+  } else {
+    Kernel.staged(staged_plan_of(scenario.critical, scenario.fault_spacing), scenario.optional)
+  }
 }
 
 // Runs the kernel `stride` ticks at a time.
 pub fn observe(scenario: Scenario, stride: Span = 1000) -> Outcome {
-  var kernel = Kernel.new(plan_of(scenario.critical, scenario.fault_spacing), scenario.optional)
+  var kernel = kernel_for(scenario)
   var recorder = Recorder {}
   for fault in scenario.faults { kernel.inject(fault) }
   with Board = edit recorder {
@@ -42,22 +70,37 @@ pub fn draw_damage(edit rng: Rng) -> Damage {
   if rng.chance(0.3) { :hang } else { :flip(rng.below(4) * 7) }
 }
 
+fn draw_run_times(edit rng: Rng, cost: Span) -> List<Span> {
+  List.filled_by(rng.between(1, 3), _ => if rng.chance(0.7) { cost } else { rng.between(1, cost) })
+}
+
+pub fn draw_work(edit rng: Rng, most_stages: Size) -> Work {
+  timing = draw_timing(edit rng)
+  run_times = draw_run_times(edit rng, timing.cost)
+  input_size = draw_size(edit rng)
+  var work = Work { timing, run_times, input_size, output_size: draw_size(edit rng) }
+  for _ in 1..most_stages {
+    if rng.chance(0.5) { continue }
+    cost = rng.between(1, timing.cost + 1)
+    step = Step {
+      cost,
+      run_times: draw_run_times(edit rng, cost),
+      output_size: draw_size(edit rng),
+    }
+
+    work.later_steps.push(step)
+  }
+
+  work
+}
+
 // Costs and fault spacing are as declared, with little to spare: it keeps every task that can be
 // admitted, and most faults come as soon as they may.
-pub fn as_declared(edit rng: Rng) -> Scenario {
+pub fn as_declared(edit rng: Rng, most_stages: Size) -> Scenario {
   var scenario = Scenario { critical: [], fault_spacing: rng.between(3, 70), end: 300 }
   for _ in 0..12 {
-    timing = draw_timing(edit rng)
-    run_times: List<Span> = List.filled_by(rng.between(1, 3), _ => if rng.chance(0.7) {
-      timing.cost
-    } else {
-      rng.between(1, timing.cost)
-    })
-
-    input_size = draw_size(edit rng)
-    work = Work { timing, run_times, input_size, output_size: draw_size(edit rng) }
-
-    _ = plan_of(scenario.critical + [work], scenario.fault_spacing) catch _ { continue }
+    work = draw_work(edit rng, most_stages)
+    _ = staged_plan_of(scenario.critical + [work], scenario.fault_spacing) catch _ { continue }
     scenario.critical.push(work)
   }
 
@@ -72,14 +115,18 @@ pub fn as_declared(edit rng: Rng) -> Scenario {
   scenario
 }
 
+fn overrun_some(edit rng: Rng, edit run_times: [Span], cost: Span) {
+  for edit run_time in run_times {
+    if rng.chance(0.1) { run_time = cost + rng.between(1, 3) }
+  }
+}
+
 // Faults come at any time, and some jobs are over their cost.
-pub fn stormy(edit rng: Rng) -> Scenario {
-  var scenario = as_declared(edit rng)
+pub fn stormy(edit rng: Rng, most_stages: Size) -> Scenario {
+  var scenario = as_declared(edit rng, most_stages)
   for edit work in scenario.critical {
-    cost = work.timing.cost
-    for edit run_time in work.run_times {
-      if rng.chance(0.1) { run_time = cost + rng.between(1, 3) }
-    }
+    overrun_some(edit rng, edit work.run_times, work.timing.cost)
+    for edit step in work.later_steps { overrun_some(edit rng, edit step.run_times, step.cost) }
   }
 
   for _ in 0..rng.below(120) {
@@ -91,7 +138,8 @@ pub fn stormy(edit rng: Rng) -> Scenario {
 
 test "the kernel does just what the model does, however its time is cut up" (seed: u64) {
   var rng = random.new(seed)
-  for scenario in [as_declared(edit rng), stormy(edit rng)] {
+  most_stages = each(1, 4)
+  for scenario in [as_declared(edit rng, most_stages), stormy(edit rng, most_stages)] {
     expected = model.predict(scenario)
     for stride in [1000, rng.between(1, 20)] {
       seen = observe(scenario, stride)
@@ -111,6 +159,21 @@ fn stretch_timing(timing: Timing, factor: Span) -> Timing {
   }
 }
 
+fn stretch_work(work: Work, factor: Span) -> Work {
+  // Only whole slots are stretched, since the ticks that were left over would lengthen each slot.
+  timing = Timing { ..work.timing, deadline: work.slot() * work.steps().size }
+  Work {
+    ..work,
+    timing: stretch_timing(timing, factor),
+    run_times: work.run_times.map(time => Span(time * factor)),
+    later_steps: work.later_steps.map(step => Step {
+      ..step,
+      cost: step.cost * factor,
+      run_times: step.run_times.map(time => Span(time * factor)),
+    }),
+  }
+}
+
 fn stretch_event(event: Event, factor: Span) -> Event {
   match event {
     :published(job, now, output) => :published(stretch_job(job, factor), now * factor, output)
@@ -124,15 +187,11 @@ fn stretch_job(job: Job, factor: Span) -> Job { Job { ..job, released: job.relea
 // The model can only follow a few hundred ticks. This carries its verdict to times of any size.
 test "the same flight, counted in shorter ticks, goes the same way" (seed: u64) {
   var rng = random.new(seed)
-  scenario = stormy(edit rng)
+  scenario = stormy(edit rng, each(1, 4))
   factor = each(1000, (1 << 51) - 1)
   phase = rng.below(factor)
   stretched = Scenario {
-    critical: scenario.critical.map(work => Work {
-      ..work,
-      timing: stretch_timing(work.timing, factor),
-      run_times: work.run_times.map(time => Span(time * factor)),
-    }),
+    critical: scenario.critical.map(work => stretch_work(work, factor)),
     optional: scenario.optional.map(timing => stretch_timing(timing, factor)),
     fault_spacing: scenario.fault_spacing * factor,
     faults: scenario.faults.map(fault => Fault { ..fault, at: fault.at * factor + phase }),
@@ -154,7 +213,8 @@ test "the same flight, counted in shorter ticks, goes the same way" (seed: u64) 
 
 test "the storms reach every kind of ending" {
   var rng = random.new(1), reports = List<Report>()
-  for _ in 0..50 { reports.push(observe(stormy(edit rng)).report) }
+  most_stages = each(1, 4)
+  for _ in 0..50 { reports.push(observe(stormy(edit rng, most_stages)).report) }
   expect reports.any(report => report.corrections > 0 and report.displaced_ticks > 0)
   expect reports.any(report => report.withheld_late > 0 and report.withheld_no_match > 0)
   expect reports.any(report => report.optional_finished > 0 and report.optional_dropped > 0)
