@@ -1,6 +1,7 @@
 // Holds the outputs of a stage's runs until two of them agree. Nothing else publishes, withholds or
 // moves a job on to its next stage.
 import ../board { Board, Job }
+import ./buffers { overwrite }
 import ./time { Ticks }
 
 must only panic explicitly
@@ -125,9 +126,7 @@ pub fn Ballot.cast(edit self, now: Ticks, output: [u8]) -> Verdict {
     return :withheld
   }
 
-  edit held = if @held_count == 0 { @first } else { @second }
-  held.clear()
-  held.extend(output)
+  if @held_count == 0 { overwrite(edit @first, output) } else { overwrite(edit @second, output) }
   @held_count += 1
   :run_again
 }

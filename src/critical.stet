@@ -1,6 +1,7 @@
 // Takes each job of one critical task through its stages, and each stage through its runs.
 import ./ballot { Ballot, Verdict, endings }
 import ../board { Board, Job }
+import ./buffers { fill_with_zeros, overwrite }
 import ./faults { Damage }
 import ./schedule { Load }
 import ./staged_admission { StagedPlan, is_counted_as }
@@ -15,6 +16,8 @@ pub type Critical {
   pub readonly input: List<u8>,
   // What the run that's under way will hand to the ballot.
   output: List<u8>,
+  // The stage's declared cost, kept here because it's read at every event.
+  pub readonly cost: Span = 1,
   // How long one run of this stage takes if nothing stops it.
   run_time: Span = 1,
   // How long the run that's under way has had.
@@ -61,6 +64,8 @@ pub type Critical {
   claim if @ballot.is_open and @hits.most <= 1 {
     @input == @task.after_stages(@ballot.stage, @job_input)
   }
+
+  claim if @ballot.is_voting { @cost == @stage().cost }
 
   // The stage's saved input decides how long its runs take.
   claim if @ballot.is_voting {
@@ -126,29 +131,27 @@ pub fn Critical.release(edit self, now: Ticks) {
 pub fn Critical.begin_stage(edit self) {
   proved require @ballot.is_open, not @ballot.is_voting
   claim @ballot.is_voting, @ballot.job == old @ballot.job
-  claim @hits == Hits { most: old @hits.most }, @ticks_owed() == 2 * @stage().cost
+  claim @hits == Hits { most: old @hits.most }, @ticks_owed() == 2 * @cost
 
   @ballot.begin_stage()
   @hits = proof_only(Hits { most: @hits.most })
   stage = @task.stages[@ballot.stage]
+  @cost = stage.cost
   @run_time = if stage.run_time is some(measure) { measure(@input) } else { stage.cost }
   compute_afresh(stage, @input, edit @output)
   @used = 0
   @is_hung = false
 }
 
-// The stage that's under way, or that the job is waiting for.
-pub fn Critical.stage(self) -> read Stage { @task.stages[@ballot.stage] }
-
 // Whether this stage needs longer than it declared.
-pub fn Critical.is_over_cost(self) -> Bool { @run_time > @stage().cost }
+pub fn Critical.is_over_cost(self) -> Bool { @run_time > @cost }
 
 // How long this stage would hold the processor if no fault hit it.
-pub fn Critical.fault_free_ticks(self) -> Int { 2 * min(@run_time, @stage().cost) }
+pub fn Critical.fault_free_ticks(self) -> Int { 2 * min(@run_time, @cost) }
 
 // Returns how long the run has until it finishes, or until it's stopped at its declared cost.
 pub fn Critical.ticks_left(self) -> Int {
-  (if @will_finish() { @run_time } else { @stage().cost }) - @used
+  (if @will_finish() { @run_time } else { @cost }) - @used
 }
 
 pub fn Critical.is_in_third_run(self) -> Bool { @ballot.runs == 2 }
@@ -158,7 +161,7 @@ pub fn Critical.is_in_third_run(self) -> Bool { @ballot.runs == 2 }
 pub fn Critical.suffer(edit self, damage: Damage) {
   claim @hits.on_stage == old @hits.on_stage + 1, @hits.most == max(old @hits.most, @hits.on_stage)
   claim if @ballot.is_voting and old @hits.on_stage == 0 {
-    @ticks_owed() == (old self).ticks_owed() + @stage().cost
+    @ticks_owed() == (old self).ticks_owed() + @cost
   }
 
   @hits = proof_only(
@@ -226,8 +229,7 @@ pub fn Critical.advance(edit self, ticks: Ticks, until: Ticks) -> Verdict? {
     @is_hung = false
     @hits = proof_only(Hits { ..@hits, on_run: 0 })
   } else if verdict == :agreed {
-    @input.clear()
-    @input.extend(@output)
+    overwrite(edit @input, @output)
   }
 
   verdict
@@ -251,14 +253,12 @@ fn compute_afresh(stage: Stage, input: [u8], edit output: List<u8>) {
   stage.compute(input, edit output)
 }
 
-fn fill_with_zeros(edit buffer: List<u8>, size: Size) {
-  buffer.clear()
-  buffer.grow_to(size, 0)
-}
-
 pub spec fn Critical.next_release(self) -> Int {
   if @ballot.job.number == 0 { @task.offset } else { @ballot.job.released + @task.period }
 }
+
+// The stage that's under way, or that the job is waiting for.
+pub spec fn Critical.stage(self) -> Stage { @task.stages[@ballot.stage] }
 
 // When the stage's slot starts, which is when it began or is to begin.
 pub spec fn Critical.slot_start(self) -> Int { @ballot.job.released + @ballot.stage * @task.slot() }
@@ -285,7 +285,7 @@ pub spec fn Critical.has_ended(self, job: Job) -> Bool {
 // The most time that the stage needs, if it's hit by at most one fault and that has come already.
 pub spec fn Critical.ticks_owed(self) -> Int {
   runs = if @hits.on_stage == 0 { 2 } else { 3 }
-  if @ballot.is_voting { (runs - @ballot.runs) * @stage().cost - @used } else { 0 }
+  if @ballot.is_voting { (runs - @ballot.runs) * @cost - @used } else { 0 }
 }
 
 pub spec fn Critical.load(self) -> Load {
