@@ -341,12 +341,17 @@ fn Kernel.dispatch(edit self, limit: Span) {
 fn Kernel.wake_critical(edit self, rank: Size) {
   proved require rank < @critical.size, @timers.is_next(rank), @timers.alarm_at(rank) <= @now
   claim if old @report.faults_too_close == 0 { Board.withhold never called }
+  claim before Board.withhold(job, at, _) {
+    (old @plan).is_by_deadline(job, at) and (old @plan).is_slot_end(job, at)
+  }
+
   claim @timers.lag(@now) < (old @timers).lag(@now)
 
   spec was = self
   is_release = @timers.rearm(rank)
   edit task = @critical[rank]
   if task.ballot.is_voting {
+    proof stages.each_stage_has_a_slot_end(task.task, task.ballot.stage)
     task.expire(@now)
     @ready_critical.remove(rank)
     @report.withheld_late += 1
@@ -365,11 +370,11 @@ fn Kernel.wake_critical(edit self, rank: Size) {
 
     // Such a stage is never agreed, so no job is counted twice.
     if task.is_over_cost() { @report.over_cost += 1 }
-    @schedule = proof_only(@schedule.after_release(rank, @now))
+    @schedule = proof_only(@schedule.after_release(rank, task.load()))
     proof if was.report.faults_too_close == 0 {
       prove was.schedule.loads.map(load => load.timing)
         == timings_of(@plan.counted.tasks, @plan.ranking)
-      schedule.release_is_on_time(was.schedule, rank, @now, was.next_fault())
+      schedule.release_is_on_time(was.schedule, rank, @now, was.next_fault(), task.load())
       schedule.open_jobs_have_time(@schedule, @now, was.next_fault())
     }
   }
@@ -406,10 +411,17 @@ fn Kernel.strike(edit self) {
   @last_fault = @now
   if @ready_critical.first() is some(rank) {
     @critical[rank].suffer(damage)
-    @schedule = proof_only(@schedule.with_left(rank, @critical[rank].ticks_owed()))
+    @schedule = proof_only(@schedule.with_load(rank, @critical[rank].load()))
     proof if @report.faults_too_close == 0 {
       prove was.critical[rank].hits.on_stage == 0
-      schedule.fault_is_on_time(was.schedule, rank, @now, was.next_fault(), @fault_spacing)
+      schedule.fault_is_on_time(
+        was.schedule,
+        rank,
+        @now,
+        was.next_fault(),
+        @fault_spacing,
+        @critical[rank].load(),
+      )
       schedule.open_jobs_have_time(@schedule, @now, @now + @fault_spacing)
     }
   }
@@ -434,9 +446,9 @@ fn Kernel.run_critical(edit self, rank: Size, limit: Span) {
   if is_third_run { @report.third_run_ticks += ticks }
 
   verdict = task.advance(ticks, @now)
-  @schedule = proof_only(@schedule.with_left(rank, task.ticks_owed()))
+  @schedule = proof_only(@schedule.with_load(rank, task.load()))
   proof if was.report.faults_too_close == 0 {
-    schedule.run_is_on_time(was.schedule, rank, was.now, was.next_fault(), ticks, task.ticks_owed())
+    schedule.run_is_on_time(was.schedule, rank, was.now, was.next_fault(), ticks, task.load())
     schedule.open_jobs_have_time(@schedule, @now, was.next_fault())
   }
 

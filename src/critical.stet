@@ -289,7 +289,12 @@ pub spec fn Critical.ticks_owed(self) -> Int {
 }
 
 pub spec fn Critical.load(self) -> Load {
-  Load { timing: @counted, next_release: @next_start(), left: @ticks_owed() }
+  Load {
+    timing: @counted,
+    released: @slot_start(),
+    next_release: @next_start(),
+    left: @ticks_owed(),
+  }
 }
 
 // What the stage should make of its saved input.

@@ -6,12 +6,15 @@
 // a fault may still come. Admission gives that at the start. A release only moves work that was
 // already counted, a fault spends the reserve and puts the next fault beyond the window, and each
 // tick that passes does a tick of the work. So the level is idle again by the window's end.
+//
+// Here each stage counts as a job, which is released as it begins. It may cost less than admission
+// counted, and the next may come more than a period later. Both only leave more room.
 import ./admission { has_room, two_runs }
 import ./task { Timing }
 
 // What one task asks of the processor. `left` is the most that its open job needs if no further
-// fault hits it, or 0 if it has none.
-pub spec data Load { timing: Timing, next_release: Int, left: Int }
+// fault hits it, or 0 if it has none. No other job comes before `next_release`.
+pub spec data Load { timing: Timing, released: Int, next_release: Int, left: Int }
 
 // Each list has an item for each rank. A window's end only matters while its level is busy.
 pub spec data Schedule { loads: List<Load>, response_times: List<Int>, window_ends: List<Int> }
@@ -38,12 +41,10 @@ spec fn Schedule.fits(self, rank: Int, now: Int, next_fault: Int) -> Bool {
   load = @loads[rank]
   room = end - now - work_before(@loads[..rank + 1], end)
   end <= now + @response_times[rank]
-    and (load.left == 0 or end <= load.released() + @response_times[rank])
+    and (load.left == 0 or end <= load.released + @response_times[rank])
     and room >= 0
     and (next_fault >= end or every unlucky in 0..rank + 1 { @loads[unlucky].timing.cost <= room })
 }
-
-pub spec fn Load.released(self) -> Int { @next_release - @timing.period }
 
 spec fn work_before(level: [Load], end: Int) -> Int {
   opaque
@@ -61,26 +62,20 @@ spec fn Load.released_before(self, end: Int) -> Int {
 }
 
 // A task with no open job releases one. That opens a window for each level that was idle.
-pub spec fn Schedule.after_release(self, rank: Int, now: Int) -> Schedule {
+pub spec fn Schedule.after_release(self, rank: Int, load: Load) -> Schedule {
   require 0 <= rank < @loads.size
 
-  timing = @loads[rank].timing
-  load = Load {
-    timing,
-    next_release: @loads[rank].next_release + timing.period,
-    left: 2 * timing.cost,
-  }
-
+  now = load.released
   window_ends = range_list(0, @loads.size)
     .map(level => if @is_busy(level) { @window_ends[level] } else { now + @response_times[level] })
 
   Schedule { ..self, loads: @loads.with_item_at(rank, load), window_ends }
 }
 
-pub spec fn Schedule.with_left(self, rank: Int, left: Int) -> Schedule {
+pub spec fn Schedule.with_load(self, rank: Int, load: Load) -> Schedule {
   require 0 <= rank < @loads.size
 
-  Schedule { ..self, loads: @loads.with_item_at(rank, Load { ..@loads[rank], left }) }
+  Schedule { ..self, loads: @loads.with_item_at(rank, load) }
 }
 
 pub proof fn idle_is_on_time(schedule: Schedule, now: Int, next_fault: Int) {
@@ -91,24 +86,32 @@ pub proof fn open_jobs_have_time(schedule: Schedule, now: Int, next_fault: Int) 
   require schedule.is_on_time(now, next_fault)
   claim every rank, load in schedule.loads {
     if load.left > 0 {
-      now + load.left <= load.released() + schedule.response_times[rank]
+      now + load.left <= load.released + schedule.response_times[rank]
     }
   }
 }
 
 // A level that was idle gets its room from admission, and one that was busy keeps what it had.
-pub proof fn release_is_on_time(schedule: Schedule, rank: Int, now: Int, next_fault: Int) {
+pub proof fn release_is_on_time(
+  schedule: Schedule,
+  rank: Int,
+  now: Int,
+  next_fault: Int,
+  new: Load,
+) {
   require schedule.is_on_time(now, next_fault), 0 <= rank < schedule.loads.size
   require schedule.loads[rank].left == 0, schedule.loads[rank].next_release == now
+  require new.timing == schedule.loads[rank].timing, new.released == now
+  require new.next_release >= now + new.timing.period, 0 <= new.left <= 2 * new.timing.cost
   require every load in schedule.loads { load.next_release >= now }
   require every level, window in schedule.response_times {
     1 <= window <= 1 << 60
       and has_room(schedule.loads.map(load => load.timing)[..level + 1], window)
   }
 
-  claim schedule.after_release(rank, now).is_on_time(now, next_fault)
+  claim schedule.after_release(rank, new).is_on_time(now, next_fault)
 
-  after = schedule.after_release(rank, now)
+  after = schedule.after_release(rank, new)
   prove every level in 0..schedule.loads.size {
     if after.is_busy(level) { after.fits(level, now, next_fault) }
   } by {
@@ -127,7 +130,7 @@ pub proof fn release_is_on_time(schedule: Schedule, rank: Int, now: Int, next_fa
     replacing_changes_work(schedule.loads, rank, after.loads[rank], level, end)
 
     // The new job is inside the window, so it was counted already.
-    prove now < end and work_before(after.loads[..level + 1], end) == work_before(loads, end)
+    prove now < end and work_before(after.loads[..level + 1], end) <= work_before(loads, end)
   }
 }
 
@@ -139,6 +142,7 @@ pub proof fn fault_is_on_time(
   now: Int,
   next_fault: Int,
   spacing: Int,
+  hit: Load,
 ) {
   require schedule.is_on_time(now, next_fault), next_fault <= now
   require 0 <= rank < schedule.loads.size, schedule.loads[rank].left > 0
@@ -146,9 +150,12 @@ pub proof fn fault_is_on_time(
 
   spec load = schedule.loads[rank]
 
-  claim schedule.with_left(rank, load.left + load.timing.cost).is_on_time(now, now + spacing)
+  require hit == Load { ..load, left: hit.left },
+    load.left <= hit.left <= load.left + load.timing.cost
 
-  after = schedule.with_left(rank, load.left + load.timing.cost)
+  claim schedule.with_load(rank, hit).is_on_time(now, now + spacing)
+
+  after = schedule.with_load(rank, hit)
   prove every level in 0..schedule.loads.size {
     if after.is_busy(level) { after.fits(level, now, now + spacing) }
   } by {
@@ -164,24 +171,26 @@ pub proof fn run_is_on_time(
   now: Int,
   next_fault: Int,
   ticks: Int,
-  left: Int,
+  rest: Load,
 ) {
   require schedule.is_on_time(now, next_fault), 0 <= rank < schedule.loads.size
   require every higher in 0..rank { schedule.loads[higher].left == 0 }
-  require ticks > 0, 0 <= left <= schedule.loads[rank].left - ticks
-  claim schedule.with_left(rank, left).is_on_time(now + ticks, next_fault)
 
-  after = schedule.with_left(rank, left)
+  spec load = schedule.loads[rank]
+
+  require ticks > 0, 0 <= rest.left <= load.left - ticks
+  require rest.timing == load.timing, rest.next_release >= load.next_release
+  require rest.left == 0 or rest.released == load.released
+
+  claim schedule.with_load(rank, rest).is_on_time(now + ticks, next_fault)
+
+  after = schedule.with_load(rank, rest)
   prove every level in 0..schedule.loads.size {
     if after.is_busy(level) { after.fits(level, now + ticks, next_fault) }
   } by {
-    replacing_changes_work(
-      schedule.loads,
-      rank,
-      after.loads[rank],
-      level,
-      schedule.window_ends[level],
-    )
+    end = schedule.window_ends[level]
+    later_release_adds_no_work(load, rest, end)
+    replacing_changes_work(schedule.loads, rank, rest, level, end)
   }
 }
 
@@ -197,8 +206,13 @@ proof fn replacing_changes_work(loads: [Load], rank: Int, load: Load, level: Int
 
 proof fn release_moves_work(before: Load, after: Load, end: Int) {
   require before.next_release < end, after.timing == before.timing
-  require after.next_release == before.next_release + before.timing.period
-  claim after.released_before(end) == before.released_before(end) - 2 * before.timing.cost
+  require after.next_release >= before.next_release + before.timing.period
+  claim after.released_before(end) <= before.released_before(end) - 2 * before.timing.cost
+}
+
+proof fn later_release_adds_no_work(before: Load, after: Load, end: Int) {
+  require after.timing == before.timing, after.next_release >= before.next_release
+  claim after.released_before(end) <= before.released_before(end)
 }
 
 // No task can release more jobs in a window than admission counted.

@@ -64,6 +64,10 @@ pub fn StagedPlan.admit(tasks: [StagedTask], fault_spacing: Span) -> StagedPlan 
   counted = Plan.admit(tasks.map(count_as_ordinary), fault_spacing)
   response_times = List.filled_by(tasks.size, position => {
     task = tasks[position]
+    prove counted.response_times[position] <= task.slot() by {
+      prove counted.ranking[counted.rank_of(position)] == position
+    }
+
     Span(counted.response_times[position] + (task.stages.size - 1) * task.slot())
   })
 
@@ -130,7 +134,5 @@ pub spec fn StagedPlan.is_in_time(self, job: Job, at: Int) -> Bool {
 
 // Whether the plan calls for this job, and the slot of one of its stages ends at this time.
 pub spec fn StagedPlan.is_slot_end(self, job: Job, at: Int) -> Bool {
-  @releases(job) and any stage in 0..@tasks[job.task].stages.size {
-    at == job.released + (stage + 1) * @tasks[job.task].slot()
-  }
+  @releases(job) and @tasks[job.task].is_slot_end(at - job.released)
 }

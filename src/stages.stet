@@ -61,12 +61,15 @@ pub fn Stage.right_output(self, input: [u8]) -> List<u8> {
 
 // How long a run that no fault touches needs for this input.
 pub spec fn Stage.ticks_for(self, input: [u8]) -> Int {
+  require input.size <= Size.max_items()
+
   if @run_time is some(measure) { measure(input) } else { @cost }
 }
 
 // What the first `count` stages make of a job's input, one after another, if no fault touches them.
 pub spec fn StagedTask.after_stages(self, count: Int, input: [u8]) -> [u8] {
-  require count <= @stages.size
+  require count <= @stages.size, input.size <= Size.max_items()
+  claim result.size <= Size.max_items()
 
   if count <= 0 {
     input
@@ -76,11 +79,15 @@ pub spec fn StagedTask.after_stages(self, count: Int, input: [u8]) -> [u8] {
 }
 
 pub spec fn StagedTask.right_output(self, input: [u8]) -> [u8] {
+  require input.size <= Size.max_items()
+
   @after_stages(@stages.size, input)
 }
 
 // Whether some stage needs longer than it declared, for what this input gives it.
 pub spec fn StagedTask.is_over_cost(self, input: [u8]) -> Bool {
+  require input.size <= Size.max_items()
+
   any index, stage in @stages { stage.ticks_for(@after_stages(index, input)) > stage.cost }
 }
 
@@ -89,4 +96,16 @@ pub spec fn StagedTask.releases(self, number: Int, at: Int) -> Bool {
   opaque
 
   number >= 1 and at == @offset + (number - 1) * @period
+}
+
+// Whether the slot of one of a job's stages ends this long after its release.
+pub spec fn StagedTask.is_slot_end(self, elapsed: Int) -> Bool {
+  opaque
+
+  any stage in 0..@stages.size { elapsed == (stage + 1) * @slot() }
+}
+
+pub proof fn each_stage_has_a_slot_end(task: StagedTask, stage: Int) {
+  require 0 <= stage < task.stages.size
+  claim task.is_slot_end(stage * task.slot() + task.slot())
 }

@@ -9,7 +9,7 @@ type Timer { at: Int, index: Size }
 
 // Slots follow one another from each release, for as long as they fit within the deadline.
 pub data Cycle { period: Span, deadline: Span, slot: Span, next_release: Int }
-  where slot <= deadline and deadline <= period
+  where slot <= deadline and deadline <= period and next_release >= 0
 
 // The cycle of a task whose one slot is its whole deadline.
 pub fn Cycle.whole(timing: Timing) -> Cycle {
