@@ -6,7 +6,7 @@ import ./admission { Plan, Refusal }
 import ../board { Job }
 import ./stages { StagedTask }
 import ./task { CriticalTask, Timing }
-import ./time { Span }
+import ./time { Span, Ticks }
 
 must only panic explicitly
 
@@ -84,6 +84,13 @@ pub fn StagedPlan.admit(tasks: [StagedTask], fault_spacing: Span) -> StagedPlan 
 pub fn StagedPlan.of(plan: Plan) -> StagedPlan {
   claim identical(result.tasks, plan.tasks.map(StagedTask.of))
   claim result.fault_spacing == plan.fault_spacing and result.response_times == plan.response_times
+
+  // What's proved of a kernel's staged plan holds of this one.
+  claim every job: Job { result.releases(job) == plan.releases(job) }
+  claim every job: Job, at: Ticks {
+    result.is_by_deadline(job, at) == plan.is_by_deadline(job, at)
+      and result.is_in_time(job, at) == plan.is_in_time(job, at)
+  }
 
   StagedPlan {
     tasks: plan.tasks.map(StagedTask.of),

@@ -29,6 +29,14 @@ pub data StagedTask {
 
 // The same task, as a list of one stage.
 pub fn StagedTask.of(task: CriticalTask) -> StagedTask {
+  claim result.stages.size == 1 and result.input_size == task.input_size
+  claim result.period == task.timing.period and result.offset == task.timing.offset
+  claim result.deadline == task.timing.deadline and result.stages[0].cost == task.timing.cost
+  claim every input: List<u8> { result.right_output(input) == task.right_output(input) }
+  claim every input: List<u8> {
+    result.is_over_cost(input) == (task.ticks_for(input) > task.timing.cost)
+  }
+
   CriticalTask { timing, input_size, output_size, compute, run_time } = task
   Timing { period, deadline, cost, offset } = timing
   stage = Stage { cost, output_size, compute, run_time }
