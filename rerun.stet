@@ -378,6 +378,22 @@ fn Kernel.wake_critical(edit self, rank: Size) {
       schedule.open_jobs_have_time(@schedule, @now, was.next_fault())
     }
   }
+
+  // Each open job has just been read, or keeps the input that it had. Importers prove this again,
+  // and without these steps their search may give up.
+  prove if is_release {
+    was.is_input(@critical[rank].ballot.job, @critical[rank].job_input)
+  }
+
+  prove every other, each in @critical {
+    if each.ballot.is_open and not (other == rank and is_release) {
+      before = was.critical[other]
+      before.ballot.is_open
+        and before.ballot.job == each.ballot.job
+        and before.job_input == each.job_input
+        and was.is_input(before.ballot.job, before.job_input)
+    }
+  }
 }
 
 fn Kernel.wake_optional(edit self, index: Size) {
