@@ -74,6 +74,14 @@ test "more tasks than fit in one word of the bitmap run in order" {
   expect Board.publications() == List.filled_by(130, position => (Int(position), 2 * position + 2))
 }
 
+// A program with these patterns would stop compiling if either type gained a field.
+test "a task and a plan can be taken apart with every field named" {
+  plan = Plan.admit([task(10, 3)], 100)
+  Plan { tasks, fault_spacing: _, ranking: _, response_times } = plan
+  CriticalTask { timing, input_size: _, output_size: _, compute: _, run_time: _ } = tasks[0]
+  expect timing.cost == 3 and response_times == [9]
+}
+
 // This board fills in only the first job's input.
 type Forgetful {}
 

@@ -1,6 +1,6 @@
 // The rules, followed one tick at a time with plain lists. It calls none of the kernel's code, and
 // runs any tasks, whether or not they would be admitted.
-import rerun { Fault, Report, Span, Ticks, Timing }
+import rerun { Fault, Refusal, Report, Span, Ticks, Timing }
 import rerun/board { Job }
 import ./rig { Event, choose_run_time, input_of, stage_output }
 
@@ -197,4 +197,37 @@ fn tick(edit open: OpenJob, work: Work, faults: [Fault], now: Int, edit outcome:
 
   open = OpenJob { ..open, used: 0, flipped: [], is_hung: false, results }
   false
+}
+
+// Admission's rules, by trying every window in turn. Returns each task's response time.
+pub fn admit(critical: [Work], fault_spacing: Span) -> List<Int> fails Refusal {
+  var response_times = List.filled(critical.size, 0), level = List<Work>()
+  by_urgency = List
+    .filled_by(critical.size, task => Size(task))
+    .sorted_by(task => (critical[task].slot(), task))
+  for task in by_urgency {
+    work = critical[task]
+    level.push(work)
+    windows = List.filled_by(min(work.slot(), fault_spacing), ticks => ticks + 1)
+    window = windows.first_where(ticks => has_room(level, ticks)) else {
+      if work.slot() <= fault_spacing { fail :may_miss_deadline(task) }
+      fail :may_meet_two_faults(task)
+    }
+
+    response_times[task] = window + work.later_steps.size * work.slot()
+  }
+
+  response_times
+}
+
+fn has_room(level: [Work], window: Int) -> Bool {
+  var needed = 0, reserve = 0
+  for work in level {
+    cost = work.steps().map(step => Int(step.cost)).max() else panic("it has a stage")
+    gap = if work.later_steps.is_empty() { Int(work.timing.period) } else { work.slot() }
+    for _ in 0..window by gap { needed += 2 * cost }
+    reserve = max(reserve, cost)
+  }
+
+  needed + reserve <= window
 }

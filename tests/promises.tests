@@ -1,7 +1,7 @@
 // What the package promises, judged by what reaches the board.
 import random { Rng }
 import rerun { Fault, Span, Timing }
-import ./model { Outcome, Scenario, Work, predict }
+import ./model { Outcome, Scenario, Step, Work, predict }
 import ./rig { Event }
 import ./scenarios {
   as_declared, draw_damage, draw_timing, observe, plan_of, staged_plan_of, stormy,
@@ -42,6 +42,30 @@ test "every small pair of tasks survives the closest faults that it's admitted f
   loose = plan_of(tasks, 1000) catch _ { return }
   fault_spacing = loose.response_times[1]
   expect plan_of(tasks, fault_spacing - 1) fails :may_meet_two_faults(1)
+
+  for first in 0..fault_spacing {
+    faults = List.filled_by(30, i => Fault { at: first + i * fault_spacing, damage: :flip(0) })
+    expect_every_job_right_and_on_time(Scenario {
+      critical: tasks,
+      fault_spacing,
+      faults,
+      end: 130,
+    })
+  }
+}
+
+test "every small staged task survives the closest faults that it's admitted for" {
+  other = Timing { period: each(5, 7, 40), deadline: 5, cost: 1, offset: each(0..3) }
+  deadline = each(24..=29)
+  second = each(1, 2)
+  staged = Work {
+    ..full_cost(Timing { period: deadline + each(0, 4), deadline, cost: 1 }),
+    later_steps: [Step { cost: second, run_times: [second] }],
+  }
+
+  tasks = [full_cost(other), staged]
+  fault_spacing = staged_plan_of(tasks, 1000).response_times[1] - staged.slot()
+  expect staged_plan_of(tasks, fault_spacing - 1) fails :may_meet_two_faults(1)
 
   for first in 0..fault_spacing {
     faults = List.filled_by(30, i => Fault { at: first + i * fault_spacing, damage: :flip(0) })

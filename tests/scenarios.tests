@@ -150,6 +150,21 @@ test "the kernel does just what the model does, however its time is cut up" (see
   }
 }
 
+test "admission does just what the model does" (seed: u64) {
+  var rng = random.new(seed), critical = List<Work>()
+  fault_spacing = rng.between(3, 70)
+  for _ in 0..12 {
+    tasks = critical + [draw_work(edit rng, 4)]
+    expected = model.admit(tasks, fault_spacing) catch refusal {
+      expect staged_plan_of(tasks, fault_spacing) fails reason and reason == refusal
+      continue
+    }
+
+    expect staged_plan_of(tasks, fault_spacing).response_times.map(time => Int(time)) == expected
+    critical = tasks
+  }
+}
+
 fn stretch_timing(timing: Timing, factor: Span) -> Timing {
   Timing {
     period: timing.period * factor,
@@ -219,4 +234,22 @@ test "the storms reach every kind of ending" {
   expect reports.any(report => report.withheld_late > 0 and report.withheld_no_match > 0)
   expect reports.any(report => report.optional_finished > 0 and report.optional_dropped > 0)
   expect reports.any(report => report.over_cost > 0)
+}
+
+test "the storms reach every kind of ending in a task of several stages" {
+  var rng = random.new(1), endings = Set<Text>()
+  for _ in 0..200 {
+    scenario = stormy(edit rng, 4)
+    for event in observe(scenario).events {
+      match event {
+        :published(job, _, _) if scenario.critical[job.task].steps().size > 1 =>
+          endings.add("published")
+        :withheld(job, _, reason) if scenario.critical[job.task].steps().size > 1 =>
+          endings.add(reason.name)
+        else => {}
+      }
+    }
+  }
+
+  expect endings == Set.of(["published", "no_match", "late"])
 }

@@ -135,3 +135,80 @@ test "a stage that's undecided as its slot ends makes its job late" {
   kernel.run_until(60)
   expect published().size == 1 and kernel.report.critical_ticks == 17
 }
+
+test "the last slot ends before the deadline if rounding left ticks over" {
+  // The chain's slots end at 13, 26 and 39. The other task's third run delays its last stage.
+  var task = chain(60, each(39, 40, 41))
+  task.stages.swap(1, 2)
+  var kernel = start([ordinary(6, offset: 26), task], 13, [(26, :hang), (32, :hang)])
+  kernel.run_until(60)
+  expect withheld() == [(39, :late)]
+}
+
+test "a correction counts even if its job is later withheld" {
+  var kernel = start([chain()], faults: [(0, :hang), (10, :hang), (13, :hang)])
+  kernel.run_until(30)
+  expect withheld() == [(16, :no_match)] and kernel.report.corrections == 1
+}
+
+test "a fault between stages spoils nothing" {
+  var kernel = start([chain()], faults: [(each(4, 9, 16, 19), each(Damage.hang, :flip(0)))])
+  kernel.run_until(30)
+  expect published() == [(22, [39])] and kernel.report.corrections == 0
+}
+
+test "a stage that never began makes up for no displaced time" {
+  // The third run takes ticks 16 to 18, and then the last stage's 2 ticks are saved.
+  greedy = Timing { ..chore, cost: 30 }
+  var kernel = start([chain()], faults: [(10, :flip(0)), (13, :flip(1))], optional: [greedy])
+  kernel.run_until(30)
+  expect kernel.report.displaced_ticks == 3 and kernel.report.optional_ticks == 17
+}
+
+// No vote could tell this from a good stage.
+test "two faults that do the very same damage to a stage hand a wrong output on" {
+  var kernel = start([chain()], faults: [(0, :flip(0)), (2, :flip(0))])
+  kernel.run_until(30)
+  expect published() == [(22, [37])] and kernel.report.faults_too_close == 1
+}
+
+fn one_tick_if_odd(input: [u8]) -> Span {
+  if input[0] % 2 == 1 { 1 } else { 99 }
+}
+
+test "a stage's run time depends on its own input, and not on the job's" {
+  var task = chain()
+  task.stages[1].run_time = one_tick_if_odd
+  var kernel = start([task])
+  kernel.run_until(30)
+  expect published() == [(22, [39])] and kernel.report.critical_ticks == 8
+}
+
+// This adds to its output, so it goes wrong unless that starts as zeros.
+fn add_up(input: [u8], edit output: [u8]) {
+  for edit byte in output {
+    byte = byte +% u8.wrap(input.sum(each => Int(each)) + input.size)
+  }
+}
+
+test "each stage has buffers of just its own sizes, in every job" {
+  sizes: List<Size> = [each(0, 1, 300), each(0, 1, 300), each(0, 1, 300)]
+  stages = sizes.map(output_size => Stage { cost: 1, output_size, compute: add_up })
+  var kernel = start([StagedTask { ..chain(), stages }])
+  kernel.run_until(60)
+
+  var right: List<u8> = [20]
+  for size in sizes {
+    right = List.filled(size, u8.wrap(right.sum(each => Int(each)) + right.size))
+  }
+
+  expect published() == [(22, right), (52, right)]
+}
+
+test "stages run to the end of time" {
+  most = 1 << 60
+  var kernel =
+    start([chain(most, most), StagedTask { ..chain(most, most), offset: most - 1 }], most)
+  kernel.run_until(most)
+  expect published() == [(most / 3 * 2 + 2, [39])] and kernel.report.released == 2
+}
