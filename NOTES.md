@@ -25,7 +25,8 @@ A `CriticalTask` is a task of one stage.
 - Critical tasks rank by slot, and in a tie the earlier in the list goes first. Optional tasks go in
   the order of their list.
 - Admission counts a task of several stages as releasing its costliest one once every slot, with the
-  slot as its deadline. Its response time is that window, plus a slot for each stage before the last.
+  slot as its deadline. Its response time is that window, plus a slot for each stage before the
+  last.
 - There's no fourth run, so admission refuses a task if a stage could stay undecided for longer than
   the fault spacing.
 - A task with no room is refused for its deadline if its slot is no longer than the spacing, and
@@ -47,8 +48,8 @@ A `CriticalTask` is a task of one stage.
 - Two faults that are too close, and do the same damage to two runs of one stage, make them match.
   That output is handed on or published, and the board isn't warned.
 - Optional work has no outputs. The board is told whether each job finished or was dropped.
-- Released, published, withheld and over cost count jobs. A job is over cost once a stage begins that
-  needs longer than it declared.
+- Released, published, withheld and over cost count jobs. A job is over cost once a stage begins
+  that needs longer than it declared.
 - Each stage that a third run decides is a correction, even if its job is later withheld.
-- Displaced ticks are those in which optional work was waiting, and critical work ran only because of
-  faults. That's measured against the stages that really began, had no fault hit their runs.
+- Displaced ticks are those in which optional work was waiting, and critical work ran only because
+  of faults. That's measured against the stages that really began, had no fault hit their runs.

@@ -3,7 +3,8 @@
 A real-time kernel for one simulated processor, on which a passing fault can spoil a calculation. It
 runs each critical job twice from the same saved input, and holds the output until two runs agree.
 If they don't, a third run decides. Admission reserves the time for that run, and optional work uses
-it otherwise. You inject faults, and it reports corrections, withheld outputs and displaced work.
+it otherwise. A long job can be cut into stages, and each is then checked in that way. You inject
+faults, and it reports corrections, withheld outputs and displaced work.
 
 ## Using it
 Add the package with `stet add PATH/TO/rerun drone/rerun`. Then:
@@ -69,46 +70,107 @@ The demo flies a drone with no faults, with faults as declared, and in a storm:
 
     stet build demo/main.stet -o tmp/demo && tmp/demo
 
+## A long job in stages
+A job that could outlast the fault spacing is refused, since two faults could reach it. Give it as a
+list of stages, and only each stage has to fit. With the same `double` and `Drone` as above:
+
+```stet
+import drone/rerun { Stage, StagedPlan, StagedTask }
+
+fn add_one(input: [u8], edit output: [u8]) { output[0] = input[0] + 1 }
+
+fn main() {
+  stages = [
+    Stage { cost: 3, output_size: 1, compute: add_one },
+    Stage { cost: 3, output_size: 2, compute: double },
+  ]
+
+  route = StagedTask { period: 40, deadline: 40, input_size: 1, stages }
+  plan = StagedPlan.admit([route], fault_spacing: 10)
+  Console.print("the response time is at most {plan.response_times[0]}")
+
+  var kernel = Kernel.staged(plan)
+  kernel.inject(Fault { at: 1, damage: :flip(5) })
+  kernel.inject(Fault { at: 21, damage: :hang })
+  with Board = Drone {} { kernel.run_until(80) }
+  Console.print("{kernel.report.corrections} corrections")
+}
+```
+```text
+the response time is at most 29
+job 1 gives 44 at tick 29
+job 2 gives 44 at tick 66
+2 corrections
+```
+
+The first stage gets the job's input, and each later one gets the agreed output of the one before.
+The board sees only the last stage's output. A task's *slot* is its deadline divided by its number
+of stages, rounded down. Each stage begins a slot after the one before, never sooner, and has to be
+agreed by the end of its own slot. If it isn't, the job is withheld, and no later stage runs.
+
+| Name | What it is |
+|-|-|
+| `Stage` | A `cost`, an `output_size`, a `compute` function and perhaps a `run_time`, as in a CriticalTask |
+| `StagedTask` | A `period`, `deadline`, `offset` and `input_size`, and one or more `stages` |
+| `StagedTask.of` | Gives a CriticalTask as a list of one stage, to go in the same plan. It behaves just as before |
+| `StagedPlan.admit` | As `Plan.admit`. A staged task's response time is an upper bound, which it may never reach |
+| `Kernel.staged` | As `Kernel.new`, for a StagedPlan |
+
 ## How it schedules
-Priorities are fixed, and a shorter deadline preempts a longer one. All optional work ranks below
-all critical work. A task is admitted if some window, no longer than its deadline or the fault
-spacing, has room for two runs of every job at its priority or above, plus one more of the longest
-of those runs. So the tasks share one reserve, and no job can meet two faults. Admission ignores
-offsets, and allows for all the tasks being released at once.
+Priorities are fixed, and a shorter slot preempts a longer one. An ordinary task's slot is its
+deadline. All optional work ranks below all critical work. A task is admitted if some window, no
+longer than its slot or the fault spacing, has room for two runs of every job at its priority or
+above, plus one more of the longest of those runs. So the tasks share one reserve, and no stage can
+meet two faults. A task of several stages is counted as if it released its costliest stage once
+every slot. Its response time is that window, plus a slot for each stage before the last.
+
+Admission ignores offsets, and allows for all the tasks being released at once. Its search has no
+cap. 10,000 typical tasks take under a second, but a processor that's all but full can take far
+longer: 20 tasks of cost 1 with periods of 3, 9, 27 and so on take 12 s, and each one more triples
+that.
 
 If faults come closer than declared, jobs may be withheld, and the report counts those faults. Two
-that do the very same damage to two runs of one job make a wrong output agree with itself, which no
-vote can notice. The demo's storm shows that.
+that do the very same damage to two runs of one stage make a wrong output agree with itself, which
+no vote can notice. The demo's storm shows that. Such an output is published or handed on, so write
+each later stage to cope with any bytes of its input's size.
 
 The kernel makes its buffers once, and skips from event to event. With 16-byte buffers, a job and
-its runs take about 50 ns among 64 tasks, and 125 ns among 10,000 (test/long_flight.stet).
+its runs take about 55 ns among 64 tasks, and 130 ns among 10,000 (test/long_flight.stet). A stage
+takes about as long as an ordinary job (test/long_route.stet).
 
 ## What's proved
+An ordinary task is a task of one stage here, and is proved to mean the same as one.
+
 **The promise.** If every two faults that you inject are at least the plan's spacing apart, each
-critical job whose run time is within its cost is published, within its task's response time and so
-by its deadline. The output is what `compute` makes of the input that the board gave for that job.
-That holds whatever optional work there is, and even if other jobs are over their cost. The claims
-are on `Kernel.run_until`, and src/schedule.stet has the reason that admission's room is enough.
+critical job whose stages' run times are within their costs is published, within its task's response
+time and so by its deadline. The output is what the stages, one after another, make of the input
+that the board gave for that job. That holds even if every stage meets a fault, whatever optional
+work there is, and even if other jobs are over their cost. The claims are on `Kernel.run_until`, and
+src/schedule.stet has the reason that admission's room is enough.
 
 **With any faults at all:**
-- An output is published exactly when a run's output matches an earlier one of the same job, byte
-  for byte.
+- A stage is agreed exactly when a run's output matches an earlier one of the same stage and job,
+  byte for byte. That output is published if the stage is the last, and otherwise becomes the next
+  stage's input. Nothing else moves a job on, and it never goes back to an earlier stage.
 - Each critical job is released on time. Once the kernel has run past its deadline, it has ended in
-  exactly one output or one withholding. Neither comes after the deadline, and a job is only
-  withheld as late at its deadline.
+  exactly one output or one withholding. Neither comes after the deadline.
+- Each stage begins as its slot starts, and is never undecided past the end of it. A job is only
+  withheld as late at the end of such a slot.
 - A job's input has its declared size, starts as zeros, and is read once. Neither a fault nor a
-  rerun changes it. A run that no fault hits hands the ballot what `compute` makes of it.
-- Ranks follow deadlines, with ties in the order of the list, and only the most urgent open job runs.
-- While any critical job is open, for any of its runs, no time goes to optional work or to idling.
-  Otherwise the processor idles only if no optional job is waiting.
+  rerun changes a stage's input. A run that no fault hits hands the ballot what the stage's
+  `compute` makes of it.
+- Ranks follow slots, with ties in the order of the list, and only the most urgent stage that has
+  begun runs.
+- While any stage has begun and is undecided, for any of its runs, no time goes to optional work or
+  to idling. Otherwise none goes to critical work, and the processor idles only if no optional job
+  is waiting.
 - The report's counts of released, published and withheld jobs equal the calls that the board got,
   and its critical, optional and idle ticks add up to the time that has passed. It counts each
   fault once, in its own tick, and counts none as too close if all are spaced as declared.
 
-**Admission** gives each task the shortest window with the room that's described above. It refuses
-a task only if no such window fits within the deadline or the spacing, whichever the refusal names.
-It tries at most one window for each task and one for each tick of the spacing. That can still be
-slow, as NOTES.md says.
+**Admission** counts each task as described above, and gives it the shortest window with that room.
+It refuses a task only if no such window fits within the slot or the spacing, whichever the refusal
+names. It tries at most one window for each task and one for each tick of the spacing.
 
 **Where the proofs stop:**
 - They're about the simulation. A fault reaches only the run that holds the processor, and switching
@@ -120,25 +182,27 @@ slow, as NOTES.md says.
   "Checked as it runs".
 
 Stet proves all this for the `compute` functions and boards in this package. Your own `stet prove`
-goes over just the kernel's inner claims again, which takes a few seconds once. To have more proved
-of your program, put a claim on your function that calls `run_until`.
+goes over just the kernel's inner claims again, which takes about ten seconds once. To have more
+proved of your program, put a claim on your function that calls `run_until`.
 
 ## What's only tested
-The whole kernel is compared with a tick-by-tick model, in tests/, on tasks whose buffers differ in
-size and whose run times depend on their inputs. That and the plain tests cover:
+The whole kernel is compared with a tick-by-tick model, in tests/, on tasks of up to four stages
+whose buffers differ in size and whose run times depend on their inputs. Admission has a model too.
+Those and the plain tests cover:
 - That a run takes all of its run time, and that a fault does the damage that it names.
 - When optional jobs are released, finished and dropped, and in what order they run.
 - The rest of the report: corrections, jobs over cost, which reason a job was withheld for, how many
-  faults came too close, optional jobs, and third-run and displaced ticks. Also `withheld()`, and the
-  text of the report and of a refusal.
-- That admission's room is really needed if all the tasks start together. One fault can then reach
-  each response time, and can make a task that's refused for its deadline miss it.
+  faults came too close, optional jobs, and third-run and displaced ticks. Also `withheld()`, and
+  the text of the report and of a refusal.
+- Which reason a refusal gives if a task fits neither limit.
+- That admission's room is really needed if all the tasks are ordinary and start together. One fault
+  can then reach each response time, and can make a task that's refused for its deadline miss it.
 - That the kernel recovers from a storm. The promise holds again for the jobs that are released once
-  it's over and no critical job is open.
+  it's over and no stage that has begun is undecided.
 
 ## Checked as it runs
-A deadline beyond its period, a time beyond 2^60, a fault in the past, or running backward is the
-caller's mistake, and panics.
+A deadline beyond its period, an empty list of stages, a time beyond 2^60, a fault in the past, or
+running backward is the caller's mistake, and panics.
 
 The kernel would also panic if a count or the backlog behind "displaced" passed 2^63, or if it found
-no timer or fault where it has just seen one. None of those should be able to happen.
+no timer, fault or stage where there has to be one. None of those should be able to happen.
