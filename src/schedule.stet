@@ -119,7 +119,6 @@ pub proof fn release_is_on_time(
     end = after.window_ends[level]
     if schedule.is_busy(level) {
       prove schedule.fits(level, now, next_fault)
-      prove every each in 0..level + 1 { schedule.loads[each].left <= work_before(loads, end) }
     } else {
       idle_level_has_room(loads, now, schedule.response_times[level])
     }
