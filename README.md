@@ -159,6 +159,7 @@ src/schedule.stet has the reason that admission's room is enough.
 - A job's input has its declared size, starts as zeros, and is read once. Neither a fault nor a
   rerun changes a stage's input. A run that no fault hits hands the ballot what the stage's
   `compute` makes of it.
+- Each stage's output has its declared size.
 - Ranks follow slots, with ties in the order of the list, and only the most urgent stage that has
   begun runs.
 - While any stage has begun and is undecided, for any of its runs, no time goes to optional work or

@@ -65,7 +65,13 @@ pub type Critical {
     @input == @task.after_stages(@ballot.stage, @job_input)
   }
 
-  claim if @ballot.is_voting { @cost == @stage().cost }
+  // Whatever faults there are, a stage has its own cost and buffers of the declared sizes.
+  claim if @ballot.is_voting {
+    @cost == @stage().cost and @output.size == @stage().output_size
+  }
+  claim if @ballot.is_open and @ballot.stage > 0 {
+    @input.size == @task.stages[@ballot.stage - 1].output_size
+  }
 
   // The stage's saved input decides how long its runs take.
   claim if @ballot.is_voting {
@@ -247,7 +253,7 @@ fn Critical.will_finish(self) -> Bool { not @is_hung and not @is_over_cost() }
 
 // The whole calculation is done here, and the simulated time that it takes passes afterward.
 fn compute_afresh(stage: Stage, input: [u8], edit output: List<u8>) {
-  claim output == stage.right_output(input)
+  claim output == stage.right_output(input), output.size == stage.output_size
 
   fill_with_zeros(edit output, stage.output_size)
   stage.compute(input, edit output)
