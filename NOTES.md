@@ -1,7 +1,12 @@
 # Notes
 
 ## Open questions about the spec
-None.
+**What should become of a job that's still open when its task is paused?** The ticket on pausing
+says that a paused task takes no processor time, and that the board hears nothing of it. None of its
+cases pauses in the middle of a job. Freezing or dropping such a job would break rules 4 and 7, and
+SPEC.md's promise about deadlines. So for now the job runs to its end, through all of its stages,
+and is published or withheld as usual. The task is silent from then on. Should a pause cancel it
+instead? Rule 4 would then need an exception, and the board a new reason for withholding.
 
 ## Rules that must always hold
 A `CriticalTask` is a task of one stage.
@@ -16,10 +21,18 @@ A `CriticalTask` is a task of one stage.
 5. Optional work never delays a stage that has begun, in any of its runs.
 6. Time that critical work doesn't need goes to optional work. A job needs none between its stages.
 7. No critical job is lost silently: one that doesn't publish is reported as withheld.
+8. A paused task releases no job, and its input isn't read.
+9. A task that isn't paused releases a job at each of its usual times, and at no other time.
 
 ## Other rules
 - Tasks are periodic, and are admitted all together before the kernel starts.
-- Each kernel that's made from a plan numbers its jobs from 1.
+- Each kernel that's made from a plan numbers a task's usual release times from 1, and starts with
+  no task paused. A job has its time's number, so a pause leaves a gap.
+- A critical task is paused or resumed by its position in the admitted list, from the first tick
+  that hasn't been run. Of several calls before one tick, the last counts. Optional tasks can't be
+  paused.
+- A skipped release isn't a job. It's never made up, and the report doesn't count it.
+- A paused task keeps its reserved room, so resuming it is never refused.
 - A task's slot is its deadline divided by its number of stages, rounded down. Each stage begins a
   slot after the one before, never sooner, whether or not it gets the processor then.
 - Critical tasks rank by slot, and in a tie the earlier in the list goes first. Optional tasks go in
