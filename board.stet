@@ -7,7 +7,7 @@ import ./src/time
 pub type Ticks = time.Ticks
 
 // One release of a task. `task` is the task's position in its list, and `number` counts that task's
-// jobs from 1.
+// release times from 1, including any that were skipped while it was paused.
 pub data Job { task: Size, number: Int, released: Ticks }
 
 // Why a critical job published nothing.

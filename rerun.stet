@@ -44,6 +44,8 @@ pub unique type Kernel {
   // The most urgent task comes first.
   critical: List<Critical>,
   ready_critical: ReadySet,
+  // By position in the plan's list, and not by rank.
+  is_paused: List<Bool>,
   optional: List<Optional>,
   ready_optional: ReadySet,
   // The critical tasks have the first timers, and the optional ones follow.
@@ -70,8 +72,10 @@ pub unique type Kernel {
     @schedule.response_times[rank] == @plan.counted.response_times[position]
   }
 
-  // No release is skipped. A stage begins just as its slot starts, and is never undecided past its
-  // end.
+  claim @is_paused.size == @critical.size
+
+  // No release time is missed. A stage begins just as its slot starts, and is never undecided past
+  // its end.
   claim @timers.cycles.size == @critical.size + @optional.size
   claim every rank, task in @critical {
     cycle = @timers.cycles[rank]
@@ -166,6 +170,7 @@ pub fn Kernel.staged(plan: StagedPlan, optional: [Timing] = []) -> Kernel {
     schedule: proof_only(start),
     critical,
     ready_critical: ReadySet.new(plan.tasks.size),
+    is_paused: List.filled(plan.tasks.size, false),
     optional: List.filled_by(
       optional.size,
       position => Optional.new(position, optional[position].cost),
@@ -196,6 +201,22 @@ pub fn Kernel.inject(edit self, fault: Fault) {
   claim @faults.injected == old @faults.injected + [fault]
 
   @faults.add(fault)
+}
+
+// Skips the releases of the critical task at this position in the plan's list, from `now` until
+// it's resumed. A job that it has already released still runs to its end, since that job was
+// promised its deadline and the board is waiting to hear of it.
+pub fn Kernel.pause(edit self, position: Size) {
+  require position < @is_paused.size
+
+  @is_paused[position] = true
+}
+
+// Lets the task release jobs at its usual times again, from `now`. Its room was kept for it.
+pub fn Kernel.resume(edit self, position: Size) {
+  require position < @is_paused.size
+
+  @is_paused[position] = false
 }
 
 // Runs the ticks from `now` up to `end`, which isn't included. It jumps from one event to the next,
@@ -357,7 +378,9 @@ fn Kernel.wake_critical(edit self, rank: Size) {
     @report.withheld_late += 1
   }
 
-  if is_release {
+  if is_release and @is_paused[task.ballot.job.task] {
+    task.skip(@now)
+  } else if is_release {
     task.release(@now)
     @report.released += 1
   }

@@ -13,6 +13,7 @@ pub type Verdict = run_again | agreed | published | withheld
 // One task's ballot, which each stage of each of its jobs uses in turn. It's unique, since a copy
 // could publish the open job again.
 pub unique type Ballot {
+  // The task's latest release, which may have been skipped.
   pub readonly job: Job,
   pub readonly is_open: Bool = false,
   pub readonly stage_count: Size,
@@ -61,10 +62,21 @@ pub fn Ballot.open(edit self, now: Ticks) {
   claim @is_open and @stage == 0 and not @is_voting
   claim @job == Job { task: old @job.task, number: old @job.number + 1, released: now }
 
-  number = @job.number.checked_add(1) else panic("a task releases at most one job in each tick")
-  @job = Job { task: @job.task, number, released: now }
+  @job = next_job(@job, now)
   @is_open = true
   @stage = 0
+}
+
+// Uses up the next job's number, without starting it.
+pub fn Ballot.skip(edit self, now: Ticks) {
+  require not @is_open
+
+  @job = next_job(@job, now)
+}
+
+fn next_job(job: Job, now: Ticks) -> Job {
+  number = job.number.checked_add(1) else panic("a task releases at most one job in each tick")
+  Job { task: job.task, number, released: now }
 }
 
 pub fn Ballot.begin_stage(edit self) {

@@ -133,6 +133,13 @@ pub fn Critical.release(edit self, now: Ticks) {
   @job_input = proof_only(@input)
 }
 
+// Lets a release go by, so that later jobs keep their times and their numbers.
+pub fn Critical.skip(edit self, now: Ticks) {
+  proved require not @ballot.is_open, now == @next_release()
+
+  @ballot.skip(now)
+}
+
 // Sets up the first run of the stage that the job is waiting for.
 pub fn Critical.begin_stage(edit self) {
   proved require @ballot.is_open, not @ballot.is_voting

@@ -212,3 +212,23 @@ test "stages run to the end of time" {
   kernel.run_until(most)
   expect published() == [(most / 3 * 2 + 2, [39])] and kernel.report.released == 2
 }
+
+test "a paused task skips whole jobs" {
+  var kernel = start([chain()], 50)
+  kernel.run_until(25)
+  kernel.pause(0)
+  kernel.run_until(45)
+  kernel.resume(0)
+  kernel.run_until(90)
+  expect published() == [(22, [39]), (82, [39])] and kernel.report.critical_ticks == 24
+  expect Board.publish.calls.map(call => call.args.job.number) == [1, 3]
+}
+
+test "a job that was released before a pause goes through all of its stages" {
+  var kernel = start([chain()])
+  kernel.run_until(each(1..22))
+  kernel.pause(0)
+  kernel.run_until(90)
+  expect published() == [(22, [39])] and withheld().is_empty()
+  expect kernel.report.released == 1 and kernel.report.critical_ticks == 12
+}
