@@ -28,12 +28,21 @@ pub fn Work.output(self, job: Job) -> List<u8> {
   bytes
 }
 
+// A call that pauses or resumes a task, once the kernel has run until `at`.
+pub data Switch { at: Ticks, task: Size, is_pause: Bool }
+
 pub data Scenario {
   critical: List<Work>,
   optional: List<Timing> = [],
   fault_spacing: Span,
   faults: List<Fault> = [],
+  // In the order of the calls.
+  switches: List<Switch> = [],
   end: Ticks,
+}
+
+pub fn Scenario.is_paused(self, task: Size, now: Int) -> Bool {
+  @switches.last_where(switch => switch.task == task and switch.at <= now)?.is_pause else false
 }
 
 pub data Outcome {
@@ -80,7 +89,7 @@ pub fn predict(scenario: Scenario) -> Outcome {
         critical[task] = none
       }
 
-      if released_at(task, work.timing, now) is some(job) {
+      if released_at(task, work.timing, now) is some(job) and not scenario.is_paused(task, now) {
         critical[task] = OpenJob { job, began: now, input: input_of(job, work.input_size) }
         outcome.reads.push((job, work.input_size))
         outcome.report.released += 1

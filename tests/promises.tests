@@ -4,7 +4,7 @@ import rerun { Fault, Span, Timing }
 import ./model { Outcome, Scenario, Step, Work, predict }
 import ./rig { Event }
 import ./scenarios {
-  as_declared, draw_damage, draw_timing, observe, plan_of, staged_plan_of, stormy,
+  as_declared, draw_damage, draw_timing, observe, plan_of, staged_plan_of, stormy, with_pauses,
 }
 
 fn expect_every_job_right_and_on_time(scenario: Scenario) {
@@ -213,4 +213,42 @@ test "with stages, it holds again from the first moment with no stage undecided"
   var rng = random.new(seed)
   scenario = with_early_storm(edit rng, 4)
   expect_recovery_from(predict(scenario).lulls.first_where(at => at >= storm_end), scenario)
+}
+
+test "whenever tasks are paused, every job that's read is published right and on time" (seed: u64) {
+  var rng = random.new(seed)
+  steady = as_declared(edit rng, each(1, 4))
+  scenario = with_pauses(edit rng, steady)
+  plan = staged_plan_of(scenario.critical, scenario.fault_spacing)
+  outcome = observe(scenario)
+  expect outcome.report.withheld() == 0
+  for (job, _) in outcome.reads {
+    due = job.released + plan.response_times[job.task]
+    if due > scenario.end { continue }
+    right = scenario.critical[job.task].output(job)
+    expect outcome.events.count(
+      event => event is :published(same, now, output)
+        and same == job
+        and now <= due
+        and output == right
+    ) == 1
+  }
+}
+
+test "in any storm, pauses take away just the jobs that were due during them" (seed: u64) {
+  var rng = random.new(seed)
+  steady = stormy(edit rng, each(1, 4))
+  scenario = with_pauses(edit rng, steady)
+  outcome = observe(scenario)
+  expect outcome.reads
+    == observe(steady).reads.filter(((job, _)) => not scenario.is_paused(job.task, job.released))
+
+  // The board hears once of the end of each job that's left, and never of any other.
+  var open = outcome.reads.map(((job, _)) => job)
+  for event in outcome.events {
+    (:published(job, _, _) | :withheld(job, _, _)) = event else continue
+    _ = open.remove(open.find(job) else panic("{job} isn't open"))
+  }
+
+  expect open.all(job => job.released + scenario.critical[job.task].timing.deadline >= scenario.end)
 }

@@ -1,10 +1,10 @@
 // Draws scenarios from a seed, and runs them on the real kernel.
 import random { Rng }
 import rerun {
-  CriticalTask, Damage, Fault, Kernel, Plan, Report, Span, StagedPlan, StagedTask, Timing,
+  CriticalTask, Damage, Fault, Kernel, Plan, Report, Span, StagedPlan, StagedTask, Ticks, Timing,
 }
 import rerun/board { Board, Job }
-import ./model { Outcome, Scenario, Step, Work }
+import ./model { Outcome, Scenario, Step, Switch, Work }
 import ./rig { Event, Recorder, stage_of, taking, task_of }
 
 fn first_stage_of(work: Work) -> CriticalTask {
@@ -43,13 +43,22 @@ fn kernel_for(scenario: Scenario) -> Kernel {
   }
 }
 
+fn run_in_strides(edit kernel: Kernel, end: Ticks, stride: Span) {
+  while kernel.now < end { kernel.run_until(min(kernel.now + stride, end)) }
+}
+
 // Runs the kernel `stride` ticks at a time.
 pub fn observe(scenario: Scenario, stride: Span = 1000) -> Outcome {
   var kernel = kernel_for(scenario)
   var recorder = Recorder {}
   for fault in scenario.faults { kernel.inject(fault) }
   with Board = edit recorder {
-    while kernel.now < scenario.end { kernel.run_until(min(kernel.now + stride, scenario.end)) }
+    for switch in scenario.switches {
+      run_in_strides(edit kernel, switch.at, stride)
+      if switch.is_pause { kernel.pause(switch.task) } else { kernel.resume(switch.task) }
+    }
+
+    run_in_strides(edit kernel, scenario.end, stride)
   }
 
   Outcome { events: recorder.events, reads: recorder.reads, report: kernel.report }
@@ -136,17 +145,43 @@ pub fn stormy(edit rng: Rng, most_stages: Size) -> Scenario {
   scenario
 }
 
+// Pauses and resumes come at any time, often in the middle of a job or several in one tick.
+pub fn with_pauses(edit rng: Rng, scenario: Scenario) -> Scenario {
+  if scenario.critical.is_empty() { return scenario }
+
+  var switches = List<Switch>(), at = rng.below(2) * rng.below(20)
+  while at <= scenario.end {
+    switches.push(Switch { at, task: rng.below(scenario.critical.size), is_pause: rng.chance(0.5) })
+    if rng.chance(0.7) { at += rng.between(1, 20) }
+  }
+
+  Scenario { ..scenario, switches }
+}
+
+fn expect_as_modeled(edit rng: Rng, scenario: Scenario) {
+  expected = model.predict(scenario)
+  for stride in [1000, rng.between(1, 20)] {
+    seen = observe(scenario, stride)
+    expect seen.events == expected.events
+    expect seen.reads == expected.reads
+    expect seen.report == expected.report
+  }
+}
+
 test "the kernel does just what the model does, however its time is cut up" (seed: u64) {
   var rng = random.new(seed)
   most_stages = each(1, 4)
   for scenario in [as_declared(edit rng, most_stages), stormy(edit rng, most_stages)] {
-    expected = model.predict(scenario)
-    for stride in [1000, rng.between(1, 20)] {
-      seen = observe(scenario, stride)
-      expect seen.events == expected.events
-      expect seen.reads == expected.reads
-      expect seen.report == expected.report
-    }
+    expect_as_modeled(edit rng, scenario)
+  }
+}
+
+test "it does so too while tasks are paused and resumed" (seed: u64) {
+  var rng = random.new(seed)
+  most_stages = each(1, 4)
+  for scenario in [as_declared(edit rng, most_stages), stormy(edit rng, most_stages)] {
+    paused = with_pauses(edit rng, scenario)
+    expect_as_modeled(edit rng, paused)
   }
 }
 
@@ -202,7 +237,8 @@ fn stretch_job(job: Job, factor: Span) -> Job { Job { ..job, released: job.relea
 // The model can only follow a few hundred ticks. This carries its verdict to times of any size.
 test "the same flight, counted in shorter ticks, goes the same way" (seed: u64) {
   var rng = random.new(seed)
-  scenario = stormy(edit rng, each(1, 4))
+  var scenario = stormy(edit rng, each(1, 4))
+  if each(false, true) { scenario = with_pauses(edit rng, scenario) }
   factor = each(1000, (1 << 51) - 1)
   phase = rng.below(factor)
   stretched = Scenario {
@@ -210,6 +246,7 @@ test "the same flight, counted in shorter ticks, goes the same way" (seed: u64) 
     optional: scenario.optional.map(timing => stretch_timing(timing, factor)),
     fault_spacing: scenario.fault_spacing * factor,
     faults: scenario.faults.map(fault => Fault { ..fault, at: fault.at * factor + phase }),
+    switches: scenario.switches.map(switch => Switch { ..switch, at: switch.at * factor }),
     end: scenario.end * factor,
   }
 
@@ -245,6 +282,25 @@ test "the storms reach every kind of ending in a task of several stages" {
         :published(job, _, _) if scenario.critical[job.task].steps().size > 1 =>
           endings.add("published")
         :withheld(job, _, reason) if scenario.critical[job.task].steps().size > 1 =>
+          endings.add(reason.name)
+        else => {}
+      }
+    }
+  }
+
+  expect endings == Set.of(["published", "no_match", "late"])
+}
+
+test "the pauses reach every kind of ending of a job that's open at the time" {
+  var rng = random.new(1), endings = Set<Text>()
+  most_stages = each(1, 4)
+  for _ in 0..100 {
+    storm = stormy(edit rng, most_stages)
+    scenario = with_pauses(edit rng, storm)
+    for event in observe(scenario).events {
+      match event {
+        :published(job, now, _) if scenario.is_paused(job.task, now - 1) => endings.add("published")
+        :withheld(job, now, reason) if scenario.is_paused(job.task, now - 1) =>
           endings.add(reason.name)
         else => {}
       }
