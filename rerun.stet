@@ -6,7 +6,7 @@ pub module
 import ./board { Board, Job }
 import ./src/admission { timings_of }
 import ./src/ballot { Ballot, endings }
-import ./src/critical { Critical, earlier_jobs_have_ended }
+import ./src/critical { Critical, earlier_jobs_have_ended, reached_jobs_are_earlier, readings }
 import ./src/faults { Faults, are_spaced, struck_faults_are_spaced }
 import ./src/optional { Optional }
 import ./src/ready { ReadySet }
@@ -72,7 +72,15 @@ pub unique type Kernel {
     @schedule.response_times[rank] == @plan.counted.response_times[position]
   }
 
+  // Only the caller pauses or resumes a task, and that decides which of its releases are skipped.
   claim @is_paused.size == @critical.size
+  claim every method except [pause, resume] { @is_paused == old @is_paused }
+  claim every method { @has_released_since(old self) }
+
+  // A call never returns partway through a tick, so a pause or a resume counts from `now`.
+  claim every pub method {
+    if (old self).is_between_ticks() { @is_between_ticks() }
+  }
 
   // No release time is missed. A stage begins just as its slot starts, and is never undecided past
   // its end.
@@ -146,7 +154,8 @@ pub unique type Kernel {
 pub fn Kernel.new(plan: Plan, optional: [Timing] = []) -> Kernel {
   claim identical(result.plan, StagedPlan.of(plan))
   claim result.faults.injected.is_empty(), result.report == Report {}
-  claim every job: Job { not result.has_ended(job) }
+  claim every job: Job { not result.has_reached(job) }
+  claim result.is_between_ticks(), every is_paused in result.is_paused { not is_paused }
 
   Kernel.staged(StagedPlan.of(plan), optional)
 }
@@ -154,7 +163,8 @@ pub fn Kernel.new(plan: Plan, optional: [Timing] = []) -> Kernel {
 // The same, for tasks that have stages.
 pub fn Kernel.staged(plan: StagedPlan, optional: [Timing] = []) -> Kernel {
   claim identical(result.plan, plan), result.faults.injected.is_empty(), result.report == Report {}
-  claim every job: Job { not result.has_ended(job) }
+  claim every job: Job { not result.has_reached(job) }
+  claim result.is_between_ticks(), every is_paused in result.is_paused { not is_paused }
 
   critical = plan.ranking.map(position => Critical.new(plan, position))
   spec start = Schedule {
@@ -208,6 +218,8 @@ pub fn Kernel.inject(edit self, fault: Fault) {
 // promised its deadline and the board is waiting to hear of it.
 pub fn Kernel.pause(edit self, position: Size) {
   require position < @is_paused.size
+  claim @is_paused == (old @is_paused).with_item_at(position, true)
+  claim identical(self, Kernel { ..old self, is_paused: @is_paused })
 
   @is_paused[position] = true
 }
@@ -215,6 +227,8 @@ pub fn Kernel.pause(edit self, position: Size) {
 // Lets the task release jobs at its usual times again, from `now`. Its room was kept for it.
 pub fn Kernel.resume(edit self, position: Size) {
   require position < @is_paused.size
+  claim @is_paused == (old @is_paused).with_item_at(position, false)
+  claim identical(self, Kernel { ..old self, is_paused: @is_paused })
 
   @is_paused[position] = false
 }
@@ -225,6 +239,26 @@ pub fn Kernel.run_until(edit self, end: Ticks) uses Board {
   require end >= @now
   claim terminates
   claim @now == end
+
+  // A task that isn't paused releases a job at each of its usual times and at no other, and has its
+  // input read once for each. A paused task skips those times, and nothing else is ever skipped.
+  claim if (old self).is_between_ticks() {
+    every job: Job {
+      is_due = @plan.releases(job) and old @now <= job.released < end
+      readings(job) == Int(is_due and not @is_paused[job.task])
+        and @has_skipped(job) == ((old self).has_skipped(job) or is_due and @is_paused[job.task])
+    }
+  } by {
+    past_jobs_are_reached(old self)
+    past_jobs_are_reached(self)
+  }
+
+  // A pause never takes away a job that the board knows of, and the board never hears of a skip.
+  claim every job: Job {
+    if @has_skipped(job) {
+      not (old self).is_open(job) and readings(job) == 0 and endings(job) == 0
+    }
+  }
 
   // The promise. While faults are spaced as declared, what's published is what the stages make of
   // the job's input, and comes within the task's response time.
@@ -250,19 +284,19 @@ pub fn Kernel.run_until(edit self, end: Ticks) uses Board {
     if @has_spaced_faults()
         and @plan.releases(job)
         and job.released + @plan.response_times[job.task] <= end {
-      @has_ended(job)
+      @has_ended(job) or @has_skipped(job)
     }
   } by {
-    if @plan.releases(job) { earlier_jobs_have_ended(@task_of(job), job) }
+    if @plan.releases(job) { due_jobs_have_ended(self, job) }
   }
 
   // In any storm, each job whose deadline has passed has been published or withheld.
   claim every job: Job {
     if @plan.releases(job) and job.released + @plan.tasks[job.task].deadline < end {
-      @has_ended(job)
+      @has_ended(job) or @has_skipped(job)
     }
   } by {
-    if @plan.releases(job) { earlier_jobs_have_ended(@task_of(job), job) }
+    if @plan.releases(job) { due_jobs_have_ended(self, job) }
   }
 
   // In any storm, the board hears of a job by its deadline, and of a late one only as a slot ends.
@@ -277,12 +311,13 @@ pub fn Kernel.run_until(edit self, end: Ticks) uses Board {
 
   spec start = self
   while @now < end {
-    invariant @has_inputs_since(start)
+    invariant @has_inputs_since(start) and @has_released_since(start)
     invariant @has_told_endings_since(start) and @has_counted_since(start)
+    invariant if start.is_between_ticks() { @is_between_ticks() }
     decreases end - @now
 
     while @timers.due(@now) is some(index) {
-      invariant @has_inputs_since(start)
+      invariant @has_inputs_since(start) and @has_released_since(start)
       invariant @has_told_endings_since(start) and @has_counted_since(start)
       decreases @timers.lag(@now)
 
@@ -290,7 +325,7 @@ pub fn Kernel.run_until(edit self, end: Ticks) uses Board {
     }
 
     while @faults.is_due(@now) {
-      invariant @has_inputs_since(start)
+      invariant @has_inputs_since(start) and @has_released_since(start)
       invariant @has_told_endings_since(start) and @has_counted_since(start)
       decreases @faults.waiting()
 
@@ -380,6 +415,10 @@ fn Kernel.wake_critical(edit self, rank: Size) {
 
   if is_release and @is_paused[task.ballot.job.task] {
     task.skip(@now)
+    @schedule = proof_only(@schedule.with_load(rank, task.load()))
+    proof if was.report.faults_too_close == 0 {
+      schedule.skip_is_on_time(was.schedule, rank, @now, was.next_fault(), task.load())
+    }
   } else if is_release {
     task.release(@now)
     @report.released += 1
@@ -404,7 +443,7 @@ fn Kernel.wake_critical(edit self, rank: Size) {
 
   // Each open job has just been read, or keeps the input that it had. Importers prove this again,
   // and without these steps their search may give up.
-  prove if is_release {
+  prove if is_release and @critical[rank].ballot.is_open {
     was.is_input(@critical[rank].ballot.job, @critical[rank].job_input)
   }
 
@@ -521,6 +560,18 @@ fn Kernel.run_optional(edit self, rank: Size, limit: Span) {
   }
 }
 
+spec fn Kernel.has_reached(self, job: Job) -> Bool {
+  job.task < @critical.size and @task_of(job).has_reached(job)
+}
+
+spec fn Kernel.has_skipped(self, job: Job) -> Bool {
+  job.task < @critical.size and @task_of(job).has_skipped(job)
+}
+
+spec fn Kernel.is_open(self, job: Job) -> Bool {
+  @has_reached(job) and not @has_skipped(job) and not @has_ended(job)
+}
+
 spec fn Kernel.has_ended(self, job: Job) -> Bool {
   job.task < @critical.size and @task_of(job).has_ended(job)
 }
@@ -546,6 +597,16 @@ spec fn Kernel.has_inputs_since(self, start: Kernel) -> Bool {
   }
 }
 
+// Each job that has been reached since then was skipped if its task is paused, and otherwise read.
+spec fn Kernel.has_released_since(self, start: Kernel) -> Bool {
+  every job: Job {
+    is_new = @has_reached(job) and not start.has_reached(job)
+    (@has_reached(job) or not start.has_reached(job))
+      and readings(job) == Int(is_new and not @is_paused[job.task])
+      and @has_skipped(job) == (start.has_skipped(job) or is_new and @is_paused[job.task])
+  }
+}
+
 spec fn Kernel.has_told_endings_since(self, start: Kernel) -> Bool {
   every job: Job {
     Int(@has_ended(job)) == Int(start.has_ended(job)) + endings(job)
@@ -557,6 +618,33 @@ spec fn Kernel.has_counted_since(self, start: Kernel) -> Bool {
     and @report.published == start.report.published + Board.publish.calls.size
     and @report.withheld_no_match + @report.withheld_late
       == start.report.withheld_no_match + start.report.withheld_late + Board.withhold.calls.size
+}
+
+// Whether nothing has been released or skipped in the tick `now` yet.
+spec fn Kernel.is_between_ticks(self) -> Bool {
+  every task in @critical {
+    task.ballot.job.number == 0 or task.ballot.job.released < @now
+  }
+}
+
+proof fn past_jobs_are_reached(kernel: Kernel) {
+  require kernel.is_between_ticks()
+  claim every job: Job {
+    kernel.has_reached(job) == (kernel.plan.releases(job) and job.released < kernel.now)
+  } by {
+    if kernel.plan.releases(job) { reached_jobs_are_earlier(kernel.task_of(job), job) }
+  }
+}
+
+proof fn due_jobs_have_ended(kernel: Kernel, job: Job) {
+  require kernel.plan.releases(job)
+  claim if job.released + kernel.plan.tasks[job.task].deadline < kernel.now
+      or kernel.has_spaced_faults()
+        and job.released + kernel.plan.response_times[job.task] <= kernel.now {
+    kernel.has_ended(job) or kernel.has_skipped(job)
+  }
+
+  earlier_jobs_have_ended(kernel.task_of(job), job)
 }
 
 spec fn Kernel.is_most_urgent(self, rank: Int) -> Bool {

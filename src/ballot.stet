@@ -70,6 +70,8 @@ pub fn Ballot.open(edit self, now: Ticks) {
 // Uses up the next job's number, without starting it.
 pub fn Ballot.skip(edit self, now: Ticks) {
   require not @is_open
+  claim not @is_open
+  claim @job == Job { task: old @job.task, number: old @job.number + 1, released: now }
 
   @job = next_job(@job, now)
 }

@@ -26,6 +26,8 @@ pub type Critical {
   // What the board gave for the job.
   pub readonly job_input: ProofOnly<List<u8>> = proof_only([]),
   pub readonly hits: ProofOnly<Hits> = proof_only(Hits {}),
+  // The numbers of the releases that were skipped.
+  skipped: ProofOnly<List<Int>> = proof_only([]),
   // What admission counted the task as.
   pub readonly counted: ProofOnly<Timing>,
 }
@@ -40,6 +42,10 @@ pub type Critical {
   } else {
     @task.releases(@ballot.job.number, @ballot.job.released)
   }
+
+  // A skipped release never becomes a job.
+  claim every number in @skipped { number <= @ballot.job.number - Int(@ballot.is_open) }
+  claim every method except [skip] { @skipped == old @skipped }
 
   claim every method {
     identical(@task, old @task)
@@ -124,6 +130,7 @@ pub fn Critical.release(edit self, now: Ticks) {
   }
 
   claim every Board.read_input(job, input) returned _ { job == @ballot.job and input == @job_input }
+  claim every job: Job { readings(job) == Int(job == @ballot.job) }
   claim @hits.most == 0
 
   @ballot.open(now)
@@ -136,8 +143,12 @@ pub fn Critical.release(edit self, now: Ticks) {
 // Lets a release go by, so that later jobs keep their times and their numbers.
 pub fn Critical.skip(edit self, now: Ticks) {
   proved require not @ballot.is_open, now == @next_release()
+  claim not @ballot.is_open, Board.read_input never called
+  claim @ballot.job.released == now, @ballot.job.number == old @ballot.job.number + 1
+  claim @skipped == old @skipped + [@ballot.job.number]
 
   @ballot.skip(now)
+  @skipped = proof_only(@skipped + [@ballot.job.number])
 }
 
 // Sets up the first run of the stage that the job is waiting for.
@@ -288,12 +299,25 @@ pub spec fn Critical.next_start(self) -> Int {
   }
 }
 
-pub spec fn Critical.has_ended(self, job: Job) -> Bool {
+// Whether this is one of the task's usual jobs, and has been either released or skipped.
+pub spec fn Critical.has_reached(self, job: Job) -> Bool {
   job.task == @ballot.job.task
     and @task.releases(job.number, job.released)
-    and (job.number < @ballot.job.number
-      or job.number == @ballot.job.number and not @ballot.is_open)
+    and job.number <= @ballot.job.number
 }
+
+pub spec fn Critical.has_skipped(self, job: Job) -> Bool {
+  @has_reached(job) and @skipped.has(job.number)
+}
+
+pub spec fn Critical.has_ended(self, job: Job) -> Bool {
+  @has_reached(job)
+    and not @has_skipped(job)
+    and (job.number < @ballot.job.number or not @ballot.is_open)
+}
+
+// How many times the board has been asked for this job's input.
+pub spec fn readings(job: Job) -> Int { Board.read_input(job).calls.size }
 
 // The most time that the stage needs, if it's hit by at most one fault and that has come already.
 pub spec fn Critical.ticks_owed(self) -> Int {
@@ -313,10 +337,22 @@ pub spec fn Critical.load(self) -> Load {
 // What the stage should make of its saved input.
 pub spec fn Critical.right_output(self) -> [u8] { @stage().right_output(@input) }
 
-// A job that was due to be released before the next one has ended, unless it's the one that's open.
+// A job that was due before the next one has ended, unless it was skipped or is the one that's
+// open.
 pub proof fn earlier_jobs_have_ended(critical: Critical, job: Job) {
   require job.task == critical.ballot.job.task, critical.task.releases(job.number, job.released)
   claim job.released >= critical.next_release()
     or critical.has_ended(job)
+    or critical.has_skipped(job)
     or critical.ballot.is_open and job == critical.ballot.job
+}
+
+// Jobs are reached in the order of their times.
+pub proof fn reached_jobs_are_earlier(critical: Critical, job: Job) {
+  require job.task == critical.ballot.job.task, critical.task.releases(job.number, job.released)
+  claim if critical.has_reached(job) {
+    critical.ballot.job.number > 0 and job.released <= critical.ballot.job.released
+  } else {
+    job.released >= critical.next_release()
+  }
 }

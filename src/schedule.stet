@@ -8,7 +8,8 @@
 // tick that passes does a tick of the work. So the level is idle again by the window's end.
 //
 // Here each stage counts as a job, which is released as it begins. It may cost less than admission
-// counted, and the next may come more than a period later. Both only leave more room.
+// counted, and the next may come more than a period later. Both only leave more room, and so
+// does a release that a paused task skips.
 import ./admission { has_room, two_runs }
 import ./task { Timing }
 
@@ -130,6 +131,27 @@ pub proof fn release_is_on_time(
 
     // The new job is inside the window, so it was counted already.
     prove now < end and work_before(after.loads[..level + 1], end) <= work_before(loads, end)
+  }
+}
+
+// A release that's skipped takes work out of each window, and opens none.
+pub proof fn skip_is_on_time(schedule: Schedule, rank: Int, now: Int, next_fault: Int, idle: Load) {
+  require schedule.is_on_time(now, next_fault), 0 <= rank < schedule.loads.size
+
+  spec load = schedule.loads[rank]
+
+  require load.left == 0, idle.left == 0
+  require idle.timing == load.timing, idle.next_release >= load.next_release
+
+  claim schedule.with_load(rank, idle).is_on_time(now, next_fault)
+
+  after = schedule.with_load(rank, idle)
+  prove every level in 0..schedule.loads.size {
+    if after.is_busy(level) { after.fits(level, now, next_fault) }
+  } by {
+    end = schedule.window_ends[level]
+    later_release_adds_no_work(load, idle, end)
+    replacing_changes_work(schedule.loads, rank, idle, level, end)
   }
 }
 
