@@ -151,6 +151,8 @@ pub proof fn skip_is_on_time(schedule: Schedule, rank: Int, now: Int, next_fault
   } by {
     end = schedule.window_ends[level]
     later_release_adds_no_work(load, idle, end)
+
+    // Only this task's share of the level's work can have changed.
     replacing_changes_work(schedule.loads, rank, idle, level, end)
   }
 }
