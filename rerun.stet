@@ -75,7 +75,7 @@ pub unique type Kernel {
   // Only the caller pauses or resumes a task, and that decides which of its releases are skipped.
   claim @is_paused.size == @critical.size
   claim every method except [pause, resume] { @is_paused == old @is_paused }
-  claim every method { @has_released_since(old self) }
+  claim every method { @has_skipped_since(old self) and @has_read_since(old self) }
 
   // A call never returns partway through a tick, so a pause or a resume counts from `now`.
   claim every pub method {
@@ -251,12 +251,13 @@ pub fn Kernel.run_until(edit self, end: Ticks) uses Board {
   } by {
     past_jobs_are_reached(old self)
     past_jobs_are_reached(self)
+    new_jobs_are_skipped_if_paused(old self, self)
   }
 
   // A pause never takes away a job that the board knows of, and the board never hears of a skip.
   claim every job: Job {
     if @has_skipped(job) {
-      not (old self).is_open(job) and readings(job) == 0 and endings(job) == 0
+      not (old self).has_released(job) and readings(job) == 0 and endings(job) == 0
     }
   }
 
@@ -311,13 +312,15 @@ pub fn Kernel.run_until(edit self, end: Ticks) uses Board {
 
   spec start = self
   while @now < end {
-    invariant @has_inputs_since(start) and @has_released_since(start)
+    invariant @has_skipped_since(start) and @has_read_since(start)
+    invariant @has_inputs_since(start)
     invariant @has_told_endings_since(start) and @has_counted_since(start)
     invariant if start.is_between_ticks() { @is_between_ticks() }
     decreases end - @now
 
     while @timers.due(@now) is some(index) {
-      invariant @has_inputs_since(start) and @has_released_since(start)
+      invariant @has_skipped_since(start) and @has_read_since(start)
+      invariant @has_inputs_since(start)
       invariant @has_told_endings_since(start) and @has_counted_since(start)
       decreases @timers.lag(@now)
 
@@ -325,7 +328,8 @@ pub fn Kernel.run_until(edit self, end: Ticks) uses Board {
     }
 
     while @faults.is_due(@now) {
-      invariant @has_inputs_since(start) and @has_released_since(start)
+      invariant @has_skipped_since(start) and @has_read_since(start)
+      invariant @has_inputs_since(start)
       invariant @has_told_endings_since(start) and @has_counted_since(start)
       decreases @faults.waiting()
 
@@ -568,8 +572,8 @@ spec fn Kernel.has_skipped(self, job: Job) -> Bool {
   job.task < @critical.size and @task_of(job).has_skipped(job)
 }
 
-spec fn Kernel.is_open(self, job: Job) -> Bool {
-  @has_reached(job) and not @has_skipped(job) and not @has_ended(job)
+spec fn Kernel.has_released(self, job: Job) -> Bool {
+  job.task < @critical.size and @task_of(job).has_released(job)
 }
 
 spec fn Kernel.has_ended(self, job: Job) -> Bool {
@@ -597,13 +601,15 @@ spec fn Kernel.has_inputs_since(self, start: Kernel) -> Bool {
   }
 }
 
-// Each job that has been reached since then was skipped if its task is paused, and otherwise read.
-spec fn Kernel.has_released_since(self, start: Kernel) -> Bool {
+spec fn Kernel.has_read_since(self, start: Kernel) -> Bool {
   every job: Job {
-    is_new = @has_reached(job) and not start.has_reached(job)
-    (@has_reached(job) or not start.has_reached(job))
-      and readings(job) == Int(is_new and not @is_paused[job.task])
-      and @has_skipped(job) == (start.has_skipped(job) or is_new and @is_paused[job.task])
+    Int(@has_released(job)) == Int(start.has_released(job)) + readings(job)
+  }
+}
+
+spec fn Kernel.has_skipped_since(self, start: Kernel) -> Bool {
+  @critical.size == start.critical.size and every rank, task in @critical {
+    task.has_skipped_since(start.critical[rank], @is_paused[task.ballot.job.task])
   }
 }
 
@@ -633,6 +639,16 @@ proof fn past_jobs_are_reached(kernel: Kernel) {
     kernel.has_reached(job) == (kernel.plan.releases(job) and job.released < kernel.now)
   } by {
     if kernel.plan.releases(job) { reached_jobs_are_earlier(kernel.task_of(job), job) }
+  }
+}
+
+proof fn new_jobs_are_skipped_if_paused(start: Kernel, kernel: Kernel) {
+  require identical(kernel.plan, start.plan), kernel.has_skipped_since(start)
+  claim every job: Job {
+    is_new = kernel.has_reached(job) and not start.has_reached(job)
+    (kernel.has_reached(job) or not start.has_reached(job))
+      and kernel.has_skipped(job)
+        == (start.has_skipped(job) or is_new and kernel.is_paused[job.task])
   }
 }
 

@@ -53,6 +53,13 @@ pub type Critical {
       and @ballot.job.task == old @ballot.job.task
   }
 
+  // The board is asked for each job's input once, as it's released.
+  claim every method {
+    every job: Job {
+      Int(@has_released(job)) == Int((old self).has_released(job)) + readings(job)
+    }
+  }
+
   // The board hears of each job once, as it ends, and a job that has ended stays that way.
   claim every method {
     every job: Job {
@@ -130,7 +137,6 @@ pub fn Critical.release(edit self, now: Ticks) {
   }
 
   claim every Board.read_input(job, input) returned _ { job == @ballot.job and input == @job_input }
-  claim every job: Job { readings(job) == Int(job == @ballot.job) }
   claim @hits.most == 0
 
   @ballot.open(now)
@@ -310,10 +316,20 @@ pub spec fn Critical.has_skipped(self, job: Job) -> Bool {
   @has_reached(job) and @skipped.has(job.number)
 }
 
+pub spec fn Critical.has_released(self, job: Job) -> Bool {
+  @has_reached(job) and not @has_skipped(job)
+}
+
 pub spec fn Critical.has_ended(self, job: Job) -> Bool {
-  @has_reached(job)
-    and not @has_skipped(job)
-    and (job.number < @ballot.job.number or not @ballot.is_open)
+  @has_released(job) and (job.number < @ballot.job.number or not @ballot.is_open)
+}
+
+// Whether the releases since `start` were all skipped if the task is paused, and none if it isn't.
+pub spec fn Critical.has_skipped_since(self, start: Critical, is_paused: Bool) -> Bool {
+  start.ballot.job.number <= @ballot.job.number and every number: Int {
+    is_new = start.ballot.job.number < number <= @ballot.job.number
+    @skipped.has(number) == (start.skipped.has(number) or is_new and is_paused)
+  }
 }
 
 // How many times the board has been asked for this job's input.
