@@ -40,12 +40,12 @@ pub unique type Kernel {
   // The first tick that hasn't been run.
   pub readonly now: Ticks = 0,
   pub readonly report: Report = Report {},
+  // An item for each critical task, by its position in the plan's list and not by its rank.
+  pub readonly is_paused: List<Bool>,
   plan: ProofOnly<StagedPlan>,
   // The most urgent task comes first.
   critical: List<Critical>,
   ready_critical: ReadySet,
-  // By position in the plan's list, and not by rank.
-  is_paused: List<Bool>,
   optional: List<Optional>,
   ready_optional: ReadySet,
   // The critical tasks have the first timers, and the optional ones follow.

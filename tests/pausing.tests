@@ -79,6 +79,7 @@ test "a task is named by its position in the list, and not by its rank" {
   kernel.pause(1)
   kernel.run_until(40)
   expect Board.publications() == [(1, 4), (0, 10), (1, 14), (0, 26)]
+  expect kernel.is_paused == [false, true]
 }
 
 test "pausing or resuming a second time does nothing" {
