@@ -63,6 +63,7 @@ displaced      3 ticks of optional work, by 3 of third runs
 | `Plan.admit` | Gives each task's worst `response_times`, or fails with `:may_miss_deadline(task)` or `:may_meet_two_faults(task)` |
 | `Kernel.new` | Makes a kernel for a plan, and any optional tasks. It can be moved, but not copied |
 | `kernel.inject` | Schedules a fault. `:flip(bit)` spoils a run's output, and `:hang` keeps the run from finishing |
+| `kernel.pause`, `kernel.resume` | Stop and restart the releases of the critical task at a position in the list that was admitted. `kernel.is_paused` has a Bool for each position |
 | `kernel.run_until` | Runs the ticks before the one given. Call it as often as you like |
 | `Board` | The port that you provide, for sensors and motors. A job's `task` is a position in the list that you passed |
 
@@ -116,6 +117,32 @@ agreed by the end of its own slot. If it isn't, the job is withheld, and no late
 | `StagedPlan.admit` | As `Plan.admit`. A staged task's response time is an upper bound, which it may never reach |
 | `Kernel.staged` | As `Kernel.new`, for a StagedPlan |
 
+## Pausing a task
+Pause a critical task, ordinary or staged, while it isn't needed, and other work gets its time. With
+the `plan` and `Drone` of the first example:
+
+```stet
+var kernel = Kernel.new(plan)
+with Board = Drone {} {
+  kernel.run_until(8)
+  kernel.pause(0)
+  kernel.run_until(25)
+  kernel.resume(0)
+  kernel.run_until(40)
+}
+```
+```text
+job 1 gives 42 at tick 6
+job 4 gives 42 at tick 36
+```
+
+Each call counts from the first tick that hasn't been run, and repeating one does nothing. Skipped
+releases aren't made up or reported, and leave a gap in the jobs' numbers. The task keeps its
+reserved room, so resuming it is never refused.
+
+**A job that was released before the pause still runs to its end,** through all of its stages, and
+is published or withheld as usual. So the board may hear of that one job after you pause.
+
 ## How it schedules
 Priorities are fixed, and a shorter slot preempts a longer one. An ordinary task's slot is its
 deadline. All optional work ranks below all critical work. A task is admitted if some window, no
@@ -136,7 +163,8 @@ each later stage to cope with any bytes of its input's size.
 
 The kernel makes its buffers once, and skips from event to event. With 16-byte buffers, a job and
 its runs take about 55 ns among 64 tasks, and 130 ns among 10,000 (test/long_flight.stet). A stage
-takes about as long as an ordinary job (test/long_route.stet).
+takes about as long as an ordinary job (test/long_route.stet). A paused task's timer still rings at
+its usual times, so simulating a long pause is cheaper than running the task, but isn't free.
 
 ## What's proved
 An ordinary task is a task of one stage here, and is proved to mean the same as one.
@@ -145,15 +173,21 @@ An ordinary task is a task of one stage here, and is proved to mean the same as 
 critical job whose stages' run times are within their costs is published, within its task's response
 time and so by its deadline. The output is what the stages, one after another, make of the input
 that the board gave for that job. That holds even if every stage meets a fault, whatever optional
-work there is, and even if other jobs are over their cost. The claims are on `Kernel.run_until`, and
-src/schedule.stet has the reason that admission's room is enough.
+work there is, whenever tasks are paused or resumed, and even if other jobs are over their cost. The
+claims are on `Kernel.run_until`, and src/schedule.stet has the reason that admission's room is
+enough.
 
 **With any faults at all:**
 - A stage is agreed exactly when a run's output matches an earlier one of the same stage and job,
   byte for byte. That output is published if the stage is the last, and otherwise becomes the next
   stage's input. Nothing else moves a job on, and it never goes back to an earlier stage.
-- Each critical job is released on time. Once the kernel has run past its deadline, it has ended in
-  exactly one output or one withholding. Neither comes after the deadline.
+- A task that isn't paused releases a job at each of its usual times, with that time's number, and
+  at no other time. A paused task releases none, and its input isn't read. The board hears nothing
+  of a skipped release.
+- No task starts paused. Only `pause` and `resume` change that, for just the task that they name and
+  from the first tick that hasn't been run, and they change nothing else.
+- Once the kernel has run past a released job's deadline, the job has ended in exactly one output or
+  one withholding, even if its task was paused meanwhile. Neither comes after the deadline.
 - Each stage begins as its slot starts, and is never undecided past the end of it. A job is only
   withheld as late at the end of such a slot.
 - A job's input has its declared size, starts as zeros, and is read once. Neither a fault nor a
@@ -188,8 +222,8 @@ proved of your program, put a claim on your function that calls `run_until`.
 
 ## What's only tested
 The whole kernel is compared with a tick-by-tick model, in tests/, on tasks of up to four stages
-whose buffers differ in size and whose run times depend on their inputs. Admission has a model too.
-Those and the plain tests cover:
+whose buffers differ in size and whose run times depend on their inputs, with and without pauses.
+Admission has a model too. Those and the plain tests cover:
 - That a run takes all of its run time, and that a fault does the damage that it names.
 - When optional jobs are released, finished and dropped, and in what order they run.
 - The rest of the report: corrections, jobs over cost, which reason a job was withheld for, how many
@@ -202,8 +236,9 @@ Those and the plain tests cover:
   it's over and no stage that has begun is undecided.
 
 ## Checked as it runs
-A deadline beyond its period, an empty list of stages, a time beyond 2^60, a fault in the past, or
-running backward is the caller's mistake, and panics.
+A deadline beyond its period, an empty list of stages, a time beyond 2^60, a fault in the past,
+running backward, or pausing or resuming a position outside the plan's list is the caller's mistake,
+and panics.
 
 The kernel would also panic if a count or the backlog behind "displaced" passed 2^63, or if it found
 no timer, fault or stage where there has to be one. None of those should be able to happen.
