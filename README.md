@@ -167,64 +167,70 @@ takes about as long as an ordinary job (test/long_route.stet). A paused task's t
 its usual times, so simulating a long pause is cheaper than running the task, but isn't free.
 
 ## What's proved
-An ordinary task is a task of one stage here, and is proved to mean the same as one.
+An ordinary task counts here as a task of one stage, and is proved to mean the same as one.
 
-**The promise.** If every two faults that you inject are at least the plan's spacing apart, each
-critical job whose stages' run times are within their costs is published, within its task's response
-time and so by its deadline. The output is what the stages, one after another, make of the input
-that the board gave for that job. That holds even if every stage meets a fault, whatever optional
-work there is, whenever tasks are paused or resumed, and even if other jobs are over their cost. The
-claims are on `Kernel.run_until`, and src/schedule.stet has the reason that admission's room is
-enough.
+**The promise.** Say that all the faults that you inject are at least the plan's spacing apart. Then
+every critical job that's released, and whose stages stay within their costs, is published within
+its task's response time, and so by its deadline. Its output is what the stages, one after another,
+make of the input that the board gave for that job.
+
+That holds even if every stage meets a fault, whatever optional work there is, whenever tasks are
+paused or resumed, and even if other jobs are over their cost. The claims are on `Kernel.run_until`,
+and src/schedule.stet says why admission leaves enough room.
 
 **With any faults at all:**
-- A stage is agreed exactly when a run's output matches an earlier one of the same stage and job,
-  byte for byte. That output is published if the stage is the last, and otherwise becomes the next
-  stage's input. Nothing else moves a job on, and it never goes back to an earlier stage.
+- A stage is agreed exactly when two of its finished runs, for the same job, match byte for byte.
+  The last stage's agreed output is published, and an earlier one's becomes the next stage's input.
+  Nothing else moves a job on, and it never goes back to an earlier stage.
 - A task that isn't paused releases a job at each of its usual times, with that time's number, and
   at no other time. A paused task releases none, and its input isn't read. The board hears nothing
   of a skipped release.
 - No task starts paused. Only `pause` and `resume` change that, for just the task that they name and
-  from the first tick that hasn't been run, and they change nothing else.
-- Once the kernel has run past a released job's deadline, the job has ended in exactly one output or
-  one withholding, even if its task was paused meanwhile. Neither comes after the deadline.
-- Each stage begins as its slot starts, and is never undecided past the end of it. A job is only
-  withheld as late at the end of such a slot.
-- A job's input has its declared size, starts as zeros, and is read once. Neither a fault nor a
-  rerun changes a stage's input. A run that no fault hits hands the ballot what the stage's
-  `compute` makes of it.
-- Each stage's output has its declared size.
-- Ranks follow slots, with ties in the order of the list, and only the most urgent stage that has
-  begun runs.
-- While any stage has begun and is undecided, for any of its runs, no time goes to optional work or
-  to idling. Otherwise none goes to critical work, and the processor idles only if no optional job
-  is waiting.
+  from the first tick that hasn't been run. They change nothing else, so a pause doesn't stop a job
+  that's already released.
+- Once the kernel has run past a released job's deadline, the job has been published or withheld,
+  exactly once and no later than that deadline.
+- Each stage begins as its slot starts, though it may have to wait for the processor. It's never
+  undecided past the slot's end, and a job is only withheld as late at the end of one of its slots.
+- A job's input has its declared size, starts as zeros, and is read once. Each stage's output has
+  its declared size.
+- Neither a fault nor a rerun changes a stage's input. If a run finishes and no fault has hit it,
+  its output is what the stage's `compute` makes of that input.
+- A shorter slot is more urgent, and in a tie the earlier task in the list is. Of the stages that
+  have begun and are undecided, only the most urgent runs.
+- While there's such a stage, no time goes to optional work or to idling. Otherwise none goes to
+  critical work, and the processor idles only if no optional job is waiting.
 - The report's counts of released, published and withheld jobs equal the calls that the board got,
   and its critical, optional and idle ticks add up to the time that has passed. It counts each
   fault once, in its own tick, and counts none as too close if all are spaced as declared.
 
-**Admission** counts each task as described above, and gives it the shortest window with that room.
+**Admission** gives each task the shortest window that has room, as "How it schedules" counts that.
 It refuses a task only if no such window fits within the slot or the spacing, whichever the refusal
-names. It tries at most one window for each task and one for each tick of the spacing.
+names. That count is cautious about offsets and stages, so a refused task might never have been
+late. The search is proved to end, but not to be quick: it may try one window for each task, plus
+one for each tick of the spacing.
 
 **Where the proofs stop:**
-- They're about the simulation. A fault reaches only the run that holds the processor, and switching
-  tasks takes no time.
+- An agreed output is only proved to be right while faults are spaced as declared. Two that come too
+  close can make two wrong runs match.
 - The promise needs all the faults that a kernel has been given to be spaced, even those long past
   or yet to come.
-- The kernel's own loops end, but your `compute`, `run_time` and board could still panic or loop.
-- No index, sum or precondition inside the kernel can fail, apart from those that are listed under
-  "Checked as it runs".
-
-Stet proves all this for the `compute` functions and boards in this package. Your own `stet prove`
-goes over just the kernel's inner claims again, which takes about ten seconds once. To have more
-proved of your program, put a claim on your function that calls `run_until`.
+- The proofs are about the simulation, in which a fault can't touch saved inputs, held outputs or
+  the kernel, and switching tasks takes no time. That a fault really spoils the run that holds the
+  processor, and that a run takes all of its run time, are only tested.
+- The kernel's own loops end, and no index, sum or precondition inside it can fail, apart from those
+  under "Checked as it runs". But your `compute`, `run_time` or board could still panic or loop, and
+  that stops every task.
+- All this is proved for the `compute` functions and boards in this package, and not for yours. Your
+  own `stet prove` repeats some of the kernel's inner proofs, which takes about half a minute the
+  first time, but not the promise. To have a rule proved of your program, write it as a claim on
+  your function that calls `run_until`.
 
 ## What's only tested
 The whole kernel is compared with a tick-by-tick model, in tests/, on tasks of up to four stages
 whose buffers differ in size and whose run times depend on their inputs, with and without pauses.
 Admission has a model too. Those and the plain tests cover:
-- That a run takes all of its run time, and that a fault does the damage that it names.
+- That a run takes all of its run time, which run a fault hits, and the damage that it does.
 - When optional jobs are released, finished and dropped, and in what order they run.
 - The rest of the report: corrections, jobs over cost, which reason a job was withheld for, how many
   faults came too close, optional jobs, and third-run and displaced ticks. Also `withheld()`, and
