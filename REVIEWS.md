@@ -1,5 +1,61 @@
 # Reviews
 
+## 2027-01-09, of defb784 (as an importer)
+**Two bugs found.** The review below this one covered the schedule, so this one looks at shipping a
+program that uses the package, and at what a job's calculation really costs.
+
+### Bugs, worst first
+1. **A program that runs a staged task can't be released.**
+   - Input: make a project, run `stet add PATH/TO/rerun drone/rerun`, and use the README's program
+     from "A long job in stages" as src/main.stet, with `double`, `Drone` and the imports that they
+     need. Run `stet release`.
+   - Right answer: a released program, as the README's other two examples give. SPEC.md asks for a
+     package that other programs import, and a release is how they ship.
+   - What it did: "FAILED: 16 errors. Nothing was built." Each is an `unproved` guard inside the
+     package, and says "Its author needs to fix it". The first is at rerun.stet:394, and the rest
+     are in rerun.stet and src/critical.stet.
+   - Every importer that I tried failed so if it ran a plan from `StagedPlan.admit`, even with one
+     task of one stage. `--fresh`, `--thorough` and `--lib js` fail too, and so does the package as
+     it was when stages landed (99b77f1). Those that ran a plan from `Plan.admit` all released.
+   - Nothing warns of it sooner. That importer's `stet run`, `stet build`, `stet prove --thorough`
+     and `stet prove deps` pass, and so does the package's own `stet release`. Test a fix from a
+     separate project, since test/long_route.stet releases from inside this one, and fails only as
+     an importer.
+2. **A run that's stopped at its cost still takes all of its real time, and holds up every task.**
+   - Input: a route planner that tries every order of n stops, where n is its one-byte input and
+     `run_time` gives n!. Its period is 1,000 and its cost 120, which is enough for 5 stops. A more
+     urgent task has period 1,000, deadline 100 and cost 10, and the spacing is 1,000. The board
+     gives 5 for each job but the second, and 13 for that. Run until 3,000, with no faults.
+   - Right answer: job 2 is withheld at 1,260 about as quickly as with 6 stops, which takes 3 ms.
+     NOTES.md says that a run is stopped at its declared cost, and that a job that's over its cost
+     harms no other. Nothing that such a run computes is ever used.
+   - What it did: it gave the right events and report, after 179 s. With 12 stops it took 14 s, and
+     with 11, 1.4 s.
+   - If the calculation never ends on that input, nor does `run_until`, even though `run_time` says
+     that it's over its cost. So a runaway job can't be simulated with its real code. README.md
+     warns that a `compute` that loops stops every task, but not that one that's merely over its
+     cost runs in full.
+
+### Known gap, for the owner to decide
+The five below still stand. This one follows NOTES.md's rule, which the ticket on stages accepted.
+
+- **"Displaced" can be far more than all the optional work there is.** Take a task of period 100 and
+  cost 30, an optional task of period 100 and cost 1, and a flip at 0. By 100 the report says
+  "displaced 30 ticks of optional work". There was only 1 tick of it, and that job finished on time.
+  The number is how long optional work waited, though it reads as how much was lost.
+
+### What else I tried, and found right
+- One stormy flight with stages, overruns and a pause gave the same events and report natively, in
+  16 tasks that share a plan, in `tasks.isolated`, and built as JavaScript and as WebAssembly.
+- A board that publishes a fallback for each withheld job, and an importer's test with generated
+  tasks, faults and board. A board that waits doesn't compile.
+- 60 million jobs with 10 million faults and as many pauses or resumes stay under 2 MB, in a `--dev`
+  build too. A `run_time` that holds a 10 MB table costs nothing for each job, and stages whose
+  outputs range from 1 byte to 1 MB stay quick.
+- A day's pause of a 1 ms task took 1.1 s, and a million optional tasks released at once took 4 s.
+- Admission answered for 10,000 tasks in 0.4 to 2.6 s, with periods spread over up to five powers of
+  ten and a processor 50% to 99% full. README.md says under a second for typical ones.
+
 ## 2027-01-09, of 25cbb99 (after pausing)
 **No bug found.**
 
