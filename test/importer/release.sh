@@ -18,7 +18,7 @@ expect_release() (
       stet release
   } > "$work/log" 2>&1 || { echo "$1 should release:"; cat "$work/log"; exit 1; }
 
-  out/main > "$work/printed"
+  out/main > "$work/printed" || { echo "$1 failed"; exit 1; }
   printf '%s\n' "$2" | diff - "$work/printed" || { echo "$1 printed something else"; exit 1; }
 )
 
