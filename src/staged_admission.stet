@@ -101,19 +101,18 @@ pub fn StagedPlan.of(plan: Plan) -> StagedPlan {
   }
 }
 
-// Admission reads nothing of the result but its timing.
+// Admission reads nothing of the result but its timing. Its `compute` still has to be the caller's:
+// if this package stores a function of its own as one, importers can't be released.
 fn count_as_ordinary(task: StagedTask) -> CriticalTask {
   require task.slot() > 0
   claim is_counted_as(task, result.timing)
 
   slot = Span(task.slot())
-  cost = task.stages.max_by(stage => stage.cost)?.cost else panic("a task has at least one stage")
+  costliest = task.stages.max_by(stage => stage.cost) else panic("a task has at least one stage")
   period = if task.stages.size == 1 { task.period } else { slot }
-  timing = Timing { period, deadline: slot, cost }
-  CriticalTask { timing, input_size: 0, output_size: 0, compute: do_nothing }
+  timing = Timing { period, deadline: slot, cost: costliest.cost }
+  CriticalTask { timing, input_size: 0, output_size: 0, compute: costliest.compute }
 }
-
-fn do_nothing(_input: [u8], edit _output: [u8]) {}
 
 // Whether this timing releases the task's costliest stage once every slot, with the slot as its
 // deadline. A task of one stage keeps its own period.

@@ -2,6 +2,8 @@ import sim
 import tasks
 import ./stages { Stage }
 
+fn do_nothing(_input: [u8], edit _output: [u8]) {}
+
 fn task(period: Span, deadline: Span, costs: [Span]) -> StagedTask {
   stages = costs.map(cost => Stage { cost, output_size: 0, compute: do_nothing })
   StagedTask { period, deadline, input_size: 0, stages }
