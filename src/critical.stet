@@ -276,7 +276,9 @@ pub fn Critical.expire(edit self, now: Ticks) {
 fn Critical.will_finish(self) -> Bool { not @is_hung and not @is_over_cost() }
 
 // The whole calculation is done here, and the simulated time that it takes passes afterward.
+// Nothing can stop it partway, so it's only for a stage that's within its cost.
 fn compute_afresh(stage: Stage, input: [u8], edit output: List<u8>) {
+  proved require stage.ticks_for(input) <= stage.cost
   claim output == stage.right_output(input), output.size == stage.output_size
 
   fill_with_zeros(edit output, stage.output_size)

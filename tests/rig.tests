@@ -65,6 +65,12 @@ fn calculate(input: [u8], edit output: [u8], stage: Size) {
   }
 }
 
+// Over its cost, a real calculation might never end. So this one mustn't even be started then.
+fn calculate_within(input: [u8], edit output: [u8], stage: Size, cost: Span, run_times: [Span]) {
+  if choose_run_time(input, run_times) > cost { panic("a stage that's over its cost was computed") }
+  calculate(input, edit output, stage)
+}
+
 // Lets a stage's input choose how long its runs take.
 pub fn choose_run_time(input: [u8], run_times: [Span]) -> Span {
   run_times[input.sum(byte => Int(byte)) % run_times.size]
@@ -81,7 +87,11 @@ pub fn task(period: Span, cost: Span, offset: Ticks = 0) -> CriticalTask {
 
 // The same task, with runs that really take one of these times.
 pub fn taking(task: CriticalTask, run_times: List<Span>) -> CriticalTask {
-  CriticalTask { ..task, run_time: choose_run_time(_, run_times) }
+  CriticalTask {
+    ..task,
+    compute: calculate_within(_, _, 0, task.timing.cost, run_times),
+    run_time: choose_run_time(_, run_times),
+  }
 }
 
 // A stage for this position in its task, whose runs really take one of these times.
@@ -89,7 +99,7 @@ pub fn stage_of(position: Size, cost: Span, output_size: Size, run_times: List<S
   Stage {
     cost,
     output_size,
-    compute: calculate(_, _, position),
+    compute: calculate_within(_, _, position, cost, run_times),
     run_time: choose_run_time(_, run_times),
   }
 }
