@@ -17,7 +17,8 @@ A `CriticalTask` is a task of one stage.
 3. Every run of a stage starts from its own job's saved input, or from the agreed output of that
    job's previous stage. Nothing unchecked is handed on, and an agreed stage is never run again.
 4. While costs and fault spacing stay as declared, an admitted job publishes the right output within
-   its response time, even if every stage meets a fault. A job that's over its cost harms no other.
+   its response time, even if every stage meets a fault. A job that's over its cost harms no other,
+   in real time as well as in ticks.
 5. Optional work never delays a stage that has begun, in any of its runs.
 6. Time that critical work doesn't need goes to optional work. A job needs none between its stages.
 7. No critical job is lost silently: one that doesn't publish is reported as withheld.

@@ -161,6 +161,9 @@ that do the very same damage to two runs of one stage make a wrong output agree 
 no vote can notice. The demo's storm shows that. Such an output is published or handed on, so write
 each later stage to cope with any bytes of its input's size.
 
+A stage whose `run_time` is over its cost is stopped at that cost, twice, and its job is withheld.
+Its `compute` is never called, so it takes no real time, even if it would loop or panic.
+
 The kernel makes its buffers once, and skips from event to event. With 16-byte buffers, a job and
 its runs take about 55 ns among 64 tasks, and 130 ns among 10,000 (test/long_flight.stet). A stage
 takes about as long as an ordinary job (test/long_route.stet). A paused task's timer still rings at
@@ -196,6 +199,7 @@ and src/schedule.stet says why admission leaves enough room.
   its declared size.
 - Neither a fault nor a rerun changes a stage's input. If a run finishes and no fault has hit it,
   its output is what the stage's `compute` makes of that input.
+- The one place that calls a stage's `compute` is never reached for a stage that's over its cost.
 - A shorter slot is more urgent, and in a tie the earlier task in the list is. Of the stages that
   have begun and are undecided, only the most urgent runs.
 - While there's such a stage, no time goes to optional work or to idling. Otherwise none goes to
@@ -219,8 +223,8 @@ one for each tick of the spacing.
   the kernel, and switching tasks takes no time. That a fault really spoils the run that holds the
   processor, and that a run takes all of its run time, are only tested.
 - The kernel's own loops end, and no index, sum or precondition inside it can fail, apart from those
-  under "Checked as it runs". But your `compute`, `run_time` or board could still panic or loop, and
-  that stops every task.
+  under "Checked as it runs". But your `run_time` or board could still panic or loop, and so could
+  a `compute` whose run time is within its cost. That stops every task.
 - All this is proved for the `compute` functions and boards in this package, and not for yours. Your
   own `stet prove` repeats some of the kernel's inner proofs, which takes about half a minute the
   first time, but not the promise. To have a rule proved of your program, write it as a claim on

@@ -91,8 +91,11 @@ pub type Critical {
     @run_time == @stage().ticks_for(@input) and @ticks_left() > 0
   }
 
-  // A run that no fault has hit is a fresh one, whatever became of the runs before it.
-  claim if @ballot.is_voting and @hits.on_run == 0 { @output == @right_output() and not @is_hung }
+  // A run that no fault has hit is a fresh one, whatever became of the runs before it. One that's
+  // over its cost has no output to speak of, since it's stopped before anything reads that.
+  claim if @ballot.is_voting and @hits.on_run == 0 {
+    not @is_hung and (@is_over_cost() or @output == @right_output())
+  }
 
   // No run of a stage that's over its cost has a vote, so its job is withheld after two.
   claim if @ballot.is_voting and @is_over_cost() { @ballot.held_count == 0 and @ballot.runs <= 1 }
@@ -168,7 +171,12 @@ pub fn Critical.begin_stage(edit self) {
   stage = @task.stages[@ballot.stage]
   @cost = stage.cost
   @run_time = if stage.run_time is some(measure) { measure(@input) } else { stage.cost }
-  compute_afresh(stage, @input, edit @output)
+  if @run_time > @cost {
+    fill_with_zeros(edit @output, stage.output_size)
+  } else {
+    compute_afresh(stage, @input, edit @output)
+  }
+
   @used = 0
   @is_hung = false
 }
@@ -254,7 +262,10 @@ pub fn Critical.advance(edit self, ticks: Ticks, until: Ticks) -> Verdict? {
 
   verdict = if @will_finish() { @ballot.cast(until, @output) } else { @ballot.abstain(until) }
   if verdict == :run_again {
-    compute_afresh(@task.stages[@ballot.stage], @input, edit @output)
+    if @run_time <= @cost {
+      compute_afresh(@task.stages[@ballot.stage], @input, edit @output)
+    }
+
     @used = 0
     @is_hung = false
     @hits = proof_only(Hits { ..@hits, on_run: 0 })
