@@ -1,6 +1,6 @@
 import rerun { CriticalTask, Fault, Kernel, Plan, Report, Span, Ticks, Timing }
 import rerun/board { Board, Job, OptionalEnd }
-import ./rig { Recorder, task }
+import ./rig { Recorder, taking, task }
 
 with Board = Recorder {}
 
@@ -44,6 +44,34 @@ test "work is displaced even if it arrives after the third run has ended" {
 test "a third run displaces nothing if no optional work is waiting" {
   report = run_with([task(20, 2)], [chore(2, 2, offset: 6)], [0])
   expect report.corrections == 1 and report.displaced_ticks == 0 and report.optional_finished == 1
+}
+
+test "the report says that displaced ticks were a wait, and not work that was lost" {
+  optional = Timing { period: 100, deadline: 100, cost: 1 }
+  var kernel = Kernel.new(Plan.admit([task(100, 30)], 100), [optional])
+  kernel.inject(Fault { at: 0, damage: :flip(0) })
+  kernel.run_until(100)
+  expect "{kernel.report}" == """
+    critical jobs  1 released, 1 published, 0 over cost
+    faults         1, of which 0 came too close
+    corrections    1
+    withheld       0 with no match, 0 late
+    optional jobs  1 finished, 0 dropped
+    ticks          90 critical (30 in third runs), 1 optional, 9 idle
+    displaced      30 ticks in which faults kept optional work waiting
+    """
+}
+
+test "the report doesn't blame third runs for the time that a hung run took" {
+  optional = Timing { period: 30, deadline: 30, cost: 28 }
+  var kernel = Kernel.new(Plan.admit([taking(task(30, 10), [1])], 100), [optional])
+  kernel.inject(Fault { at: 0, damage: :hang })
+  kernel.run_until(30)
+  expect Board.publications() == [(0, 12)]
+  expect "{kernel.report}".lines().last_items(2) == [
+    "ticks          12 critical (1 in third runs), 18 optional, 0 idle",
+    "displaced      10 ticks in which faults kept optional work waiting",
+  ]
 }
 
 test "an earlier optional task goes first" {
