@@ -28,7 +28,28 @@ test "each number is printed beside its own words" {
     corrections    11
     withheld       3 with no match, 5 late
     optional jobs  40 finished, 6 dropped
-    ticks          600 critical, 300 optional, 77 idle
-    displaced      31 ticks of optional work, by 42 of third runs
+    ticks          600 critical (42 in third runs), 300 optional, 77 idle
+    displaced      31 ticks in which faults kept optional work waiting
     """
+}
+
+// Third runs are a part of the critical ticks. Displaced ticks are a wait, whatever caused it.
+test "the lines about ticks have one form, whatever the numbers are" (drawn: Size) {
+  critical = each(0, 1, drawn)
+  third = each(0, 1, drawn)
+  optional = each(0, 1, drawn)
+  idle = each(0, 1, drawn)
+  displaced = each(0, 1, drawn)
+  counts = Report {
+    critical_ticks: critical,
+    third_run_ticks: third,
+    optional_ticks: optional,
+    idle_ticks: idle,
+    displaced_ticks: displaced,
+  }
+
+  expect "{counts}".lines().last_items(2) == [
+    "ticks          {critical} critical ({third} in third runs), {optional} optional, {idle} idle",
+    "displaced      {displaced} ticks in which faults kept optional work waiting",
+  ]
 }
