@@ -52,8 +52,8 @@ faults         1, of which 0 came too close
 corrections    1
 withheld       0 with no match, 0 late
 optional jobs  2 finished, 1 dropped
-ticks          21 critical, 9 optional, 0 idle
-displaced      3 ticks of optional work, by 3 of third runs
+ticks          21 critical (3 in third runs), 9 optional, 0 idle
+displaced      3 ticks in which faults kept optional work waiting
 ```
 
 | Name | What it is |

@@ -37,14 +37,15 @@ pub fn Report.withheld(self) -> Int {
 
 Report is Shown {
   fn text(self) -> Text {
+    critical = "{@critical_ticks} critical ({@third_run_ticks} in third runs)"
     """
       critical jobs  {@released} released, {@published} published, {@over_cost} over cost
       faults         {@faults}, of which {@faults_too_close} came too close
       corrections    {@corrections}
       withheld       {@withheld_no_match} with no match, {@withheld_late} late
       optional jobs  {@optional_finished} finished, {@optional_dropped} dropped
-      ticks          {@critical_ticks} critical, {@optional_ticks} optional, {@idle_ticks} idle
-      displaced      {@displaced_ticks} ticks of optional work, by {@third_run_ticks} of third runs
+      ticks          {critical}, {@optional_ticks} optional, {@idle_ticks} idle
+      displaced      {@displaced_ticks} ticks in which faults kept optional work waiting
       """
   }
 }
