@@ -1,12 +1,7 @@
 # Notes
 
 ## Open questions about the spec
-**What should become of a job that's still open when its task is paused?** The ticket on pausing
-says that a paused task takes no processor time, and that the board hears nothing of it. None of its
-cases pauses in the middle of a job. Freezing or dropping such a job would break rules 4 and 7, and
-SPEC.md's promise about deadlines. So for now the job runs to its end, through all of its stages,
-and is published or withheld as usual. The task is silent from then on. Should a pause cancel it
-instead? Rule 4 would then need an exception, and the board a new reason for withholding.
+None.
 
 ## Rules that must always hold
 A `CriticalTask` is a task of one stage.
@@ -32,6 +27,7 @@ A `CriticalTask` is a task of one stage.
 - A critical task is paused or resumed by its position in the admitted list, from the first tick
   that hasn't been run. Of several calls before one tick, the last counts. Optional tasks can't be
   paused.
+- A job that's open when its task is paused runs to its end, and is published or withheld as usual.
 - A skipped release isn't a job. It's never made up, and the report doesn't count it.
 - A paused task keeps its reserved room, so resuming it is never refused.
 - A task's slot is its deadline divided by its number of stages, rounded down. Each stage begins a
