@@ -26,3 +26,73 @@ fn main() {
   }
 }
 END
+
+# A guard's proof doesn't look at its function's callers, so this shows each fact for every plan,
+# position and time.
+expect_release any_flight 'the response time is at most 9
+task 0, job 1: 42 at 6
+the response time is at most 29
+task 0, job 1: 44 at 26' <<END
+import drone/rerun {
+  CriticalTask, Fault, Kernel, Plan, Stage, StagedPlan, StagedTask, Ticks, Timing,
+}
+import drone/rerun/board { Board, Job, OptionalEnd, Withheld }
+
+must only panic explicitly
+
+$(drone)
+
+fn rely_on(kernel: Kernel, now: Ticks, task_count: Size) {
+  require kernel.now == now, kernel.is_paused.size == task_count
+}
+
+fn fly(edit kernel: Kernel, task_count: Size, end: Ticks) uses Board {
+  require kernel.now == 0, kernel.is_paused.size == task_count
+
+  kernel.run_until(end)
+  rely_on(kernel, end, task_count)
+  for position in 0..task_count {
+    kernel.pause(position)
+    rely_on(kernel, end, task_count)
+    kernel.inject(Fault { at: end, damage: :hang })
+    rely_on(kernel, end, task_count)
+    kernel.resume(position)
+    rely_on(kernel, end, task_count)
+  }
+}
+
+fn fly_ordinary(tasks: [CriticalTask], optional: [Timing], end: Ticks) uses Board, Console {
+  plan = Plan.admit(tasks, fault_spacing: 50)
+  for position in 0..tasks.size {
+    Console.print("the response time is at most {plan.response_times[position]}")
+  }
+
+  var kernel = Kernel.new(plan, optional)
+  fly(edit kernel, tasks.size, end)
+}
+
+fn fly_staged(tasks: [StagedTask], optional: [Timing], end: Ticks) uses Board, Console {
+  plan = StagedPlan.admit(tasks, fault_spacing: 50)
+  for position in 0..tasks.size {
+    Console.print("the response time is at most {plan.response_times[position]}")
+  }
+
+  var kernel = Kernel.staged(plan, optional)
+  fly(edit kernel, tasks.size, end)
+}
+
+fn main() {
+  timing = Timing { period: 10, deadline: 10, cost: 3 }
+  steering = CriticalTask { timing, input_size: 1, output_size: 2, compute: double }
+  stages: List<Stage> = [
+    Stage { cost: 3, output_size: 1, compute: add_one },
+    Stage { cost: 3, output_size: 2, compute: double },
+  ]
+
+  route = StagedTask { period: 40, deadline: 40, input_size: 1, stages }
+  with Board = Drone {} {
+    fly_ordinary([steering], [timing], 10)
+    fly_staged([route], [timing], 40)
+  }
+}
+END
