@@ -19,6 +19,7 @@ A `CriticalTask` is a task of one stage.
 7. No critical job is lost silently: one that doesn't publish is reported as withheld.
 8. A paused task releases no job, and its input isn't read.
 9. A task that isn't paused releases a job at each of its usual times, and at no other time.
+10. Each example in README.md releases from a separate project, and prints what README.md shows.
 
 ## Other rules
 - Tasks are periodic, and are admitted all together before the kernel starts.

@@ -143,6 +143,65 @@ reserved room, so resuming it is never refused.
 **A job that was released before the pause still runs to its end,** through all of its stages, and
 is published or withheld as usual. So the board may hear of that one job after you pause.
 
+## If your program forbids unplanned panics
+Under `must only panic explicitly`, your release has to prove that each call is allowed. It knows
+that a new kernel's clock is 0, that only `run_until` moves it, to just the time that you gave, and
+that a kernel always has a position for each admitted task. It doesn't know the sizes of the buffers
+that your `compute`, `run_time` and board are given, so those have to check them:
+
+```stet
+import drone/rerun { CriticalTask, Fault, Kernel, Plan, Ticks, Timing }
+import drone/rerun/board { Board, Job, OptionalEnd, Withheld }
+
+must only panic explicitly
+
+fn double(input: [u8], edit output: [u8]) {
+  if input.size != 1 or output.size != 2 { panic("the buffers have their declared sizes") }
+  output.store_le16(0, 2 * u16(input[0]))
+}
+
+type Drone {}
+
+Drone is Board {
+  fn read_input(self, _job: Job, edit input: [u8]) {
+    if input.size != 1 { panic("the input has its declared size") }
+    input[0] = 21
+  }
+
+  fn publish(self, job: Job, now: Ticks, output: [u8]) {
+    if output.size != 2 { panic("the output has its declared size") }
+    Console.print("job {job.number} gives {output.load_le16(0)} at tick {now}")
+  }
+
+  fn withhold(self, job: Job, _now: Ticks, reason: Withheld) {
+    Console.print("job {job.number} is withheld: {reason}")
+  }
+
+  fn end_optional(self, _job: Job, _now: Ticks, _end: OptionalEnd) {}
+}
+
+fn main() {
+  timing = Timing { period: 10, deadline: 10, cost: 3 }
+  steering = CriticalTask { timing, input_size: 1, output_size: 2, compute: double }
+  var kernel = Kernel.new(Plan.admit([steering], fault_spacing: 50))
+  kernel.inject(Fault { at: 1, damage: :flip(5) })
+  with Board = Drone {} {
+    kernel.run_until(8)
+    kernel.pause(0)
+    kernel.run_until(25)
+    kernel.resume(0)
+    kernel.run_until(40)
+  }
+}
+```
+```text
+job 1 gives 42 at tick 9
+job 4 gives 42 at tick 36
+```
+
+If a time or a position comes from outside, test it against `kernel.now` or `kernel.is_paused.size`
+first. If you hand the kernel to a function of your own, say what that needs with a `require`.
+
 ## How it schedules
 Priorities are fixed, and a shorter slot preempts a longer one. An ordinary task's slot is its
 deadline. All optional work ranks below all critical work. A task is admitted if some window, no
@@ -188,6 +247,8 @@ and src/schedule.stet says why admission leaves enough room.
 - A task that isn't paused releases a job at each of its usual times, with that time's number, and
   at no other time. A paused task releases none, and its input isn't read. The board hears nothing
   of a skipped release.
+- A new kernel's clock is 0. `run_until` leaves it at the time that it was given, and no other call
+  moves it. A kernel has one position for each admitted task, for as long as it lives.
 - No task starts paused. Only `pause` and `resume` change that, for just the task that they name and
   from the first tick that hasn't been run. They change nothing else, so a pause doesn't stop a job
   that's already released.

@@ -72,6 +72,11 @@ pub unique type Kernel {
     @schedule.response_times[rank] == @plan.counted.response_times[position]
   }
 
+  // A caller's guards can only use claims that are short and quick to prove. So these, and the like
+  // on other functions, are stated even where they follow from longer ones.
+  claim every method { @is_paused.size == old @is_paused.size }
+  claim every pub method except [run_until] { @now == old @now }
+
   // Only the caller pauses or resumes a task, and that decides which of its releases are skipped.
   claim @is_paused.size == @critical.size
   claim every method except [pause, resume] { @is_paused == old @is_paused }
@@ -153,6 +158,7 @@ pub unique type Kernel {
 // Optional tasks need no admission. They share what time is left, and an earlier one goes first.
 pub fn Kernel.new(plan: Plan, optional: [Timing] = []) -> Kernel {
   claim identical(result.plan, StagedPlan.of(plan))
+  claim result.now == 0, result.is_paused.size == plan.tasks.size
   claim result.faults.injected.is_empty(), result.report == Report {}
   claim every job: Job { not result.has_reached(job) }
   claim result.is_between_ticks(), every is_paused in result.is_paused { not is_paused }
@@ -163,6 +169,7 @@ pub fn Kernel.new(plan: Plan, optional: [Timing] = []) -> Kernel {
 // The same, for tasks that have stages.
 pub fn Kernel.staged(plan: StagedPlan, optional: [Timing] = []) -> Kernel {
   claim identical(result.plan, plan), result.faults.injected.is_empty(), result.report == Report {}
+  claim result.now == 0, result.is_paused.size == plan.tasks.size
   claim every job: Job { not result.has_reached(job) }
   claim result.is_between_ticks(), every is_paused in result.is_paused { not is_paused }
 
@@ -684,6 +691,9 @@ spec fn Kernel.has_spaced_faults(self) -> Bool { are_spaced(@faults.injected, @p
 
 fn pass_time(edit now: Ticks, edit backlog: Int, ticks: Span) {
   proved require now + ticks <= time.max_ticks, backlog >= 0
+
+  // Without this, a caller's guards can't use what `run_until` claims of the clock.
+  claim now == old now + ticks
 
   now += ticks
   backlog = max(backlog - ticks, 0)

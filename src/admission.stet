@@ -57,6 +57,8 @@ pub fn Plan.admit(tasks: [CriticalTask], fault_spacing: Span) -> Plan fails Refu
     identical(result.tasks[..], tasks) and result.fault_spacing == fault_spacing
   }
 
+  claim if succeeds { result.response_times.size == tasks.size }
+
   // No shorter window would have done.
   claim if succeeds {
     every rank, position in result.ranking {

@@ -39,6 +39,8 @@ pub fn StagedPlan.admit(tasks: [StagedTask], fault_spacing: Span) -> StagedPlan 
     identical(result.tasks[..], tasks) and result.fault_spacing == fault_spacing
   }
 
+  claim if succeeds { result.response_times.size == tasks.size }
+
   // A slot of zero has no room, and would rank first.
   claim if tasks.find_where(task => task.slot() == 0) is some(first) {
     fails :may_miss_deadline(task) and task == first
@@ -83,6 +85,7 @@ pub fn StagedPlan.admit(tasks: [StagedTask], fault_spacing: Span) -> StagedPlan 
 // The same plan, with each task as a list of one stage.
 pub fn StagedPlan.of(plan: Plan) -> StagedPlan {
   claim identical(result.tasks, plan.tasks.map(StagedTask.of))
+  claim result.tasks.size == plan.tasks.size
   claim result.fault_spacing == plan.fault_spacing and result.response_times == plan.response_times
 
   // What's proved of a kernel's staged plan holds of this one.
