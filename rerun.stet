@@ -414,6 +414,9 @@ fn Kernel.wake_critical(edit self, rank: Size) {
 
   claim @timers.lag(@now) < (old @timers).lag(@now)
 
+  // Only a stage that begins costs an alarm. Otherwise the task sleeps until its next release.
+  claim @critical[rank].ballot.is_voting or @timers.alarm_at(rank) == @critical[rank].next_release()
+
   spec was = self
   is_release = @timers.rearm(rank)
   edit task = @critical[rank]

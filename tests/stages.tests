@@ -232,3 +232,16 @@ test "a job that was released before a pause goes through all of its stages" {
   expect published() == [(22, [39])] and withheld().is_empty()
   expect kernel.report.released == 1 and kernel.report.critical_ticks == 12
 }
+
+// It would run out of time if the kernel stopped at each of the ten billion slots.
+test "stages that never begin take no real time, whatever keeps them from it" {
+  period = 1_000_000
+  var stages = List.filled(100_000, chain().stages[0])
+  stages[each(0, 1)].run_time = four_ticks
+  var kernel = start([StagedTask { ..chain(period, period), stages }])
+  kernel.run_until(each(0, 1, 100_000) * period)
+  jobs = kernel.report.released
+  kernel.pause(0)
+  kernel.run_until(100_000 * period)
+  expect kernel.report.released == jobs and kernel.report.withheld_no_match == jobs
+}
