@@ -226,7 +226,8 @@ Its `compute` is never called, so it takes no real time, even if it would loop o
 The kernel makes its buffers once, and skips from event to event. With 16-byte buffers, a job and
 its runs take about 55 ns among 64 tasks, and 130 ns among 10,000 (test/long_flight.stet). A stage
 takes about as long as an ordinary job (test/long_route.stet). A paused task's timer still rings at
-its usual times, so simulating a long pause is cheaper than running the task, but isn't free.
+its usual times, so a skipped release takes about 15 ns, however many stages its task has
+(test/long_skips.stet).
 
 ## What's proved
 An ordinary task counts here as a task of one stage, and is proved to mean the same as one.

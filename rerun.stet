@@ -93,7 +93,6 @@ pub unique type Kernel {
   claim every rank, task in @critical {
     cycle = @timers.cycles[rank]
     cycle.period == task.task.period
-      and cycle.deadline == task.task.deadline
       and cycle.slot == task.task.slot()
       and cycle.next_release == task.next_release()
       and task.ballot.job.released <= @now <= @timers.alarm_at(rank)
@@ -203,12 +202,7 @@ pub fn Kernel.staged(plan: StagedPlan, optional: [Timing] = []) -> Kernel {
 fn cycle_of(task: StagedTask) -> Cycle {
   proved require task.slot() > 0
 
-  Cycle {
-    period: task.period,
-    deadline: task.deadline,
-    slot: Span(task.slot()),
-    next_release: task.offset,
-  }
+  Cycle { period: task.period, slot: Span(task.slot()), next_release: task.offset }
 }
 
 // Schedules a fault for a tick that hasn't been run. Faults may be injected in any order, and
@@ -418,7 +412,7 @@ fn Kernel.wake_critical(edit self, rank: Size) {
   claim @critical[rank].ballot.is_voting or @timers.alarm_at(rank) == @critical[rank].next_release()
 
   spec was = self
-  is_release = @timers.rearm(rank)
+  is_release = @timers.is_release(rank)
   edit task = @critical[rank]
   if task.ballot.is_voting {
     proof stages.each_stage_has_a_slot_end(task.task, task.ballot.stage)
@@ -438,6 +432,7 @@ fn Kernel.wake_critical(edit self, rank: Size) {
     @report.released += 1
   }
 
+  @timers.rearm(rank, starts_slot: task.ballot.is_open)
   if task.ballot.is_open {
     task.begin_stage()
     @ready_critical.add(rank)
@@ -476,7 +471,8 @@ fn Kernel.wake_optional(edit self, index: Size) {
   proved require index >= @critical.size, @timers.is_next(index), @timers.alarm_at(index) <= @now
   claim @timers.lag(@now) < (old @timers).lag(@now)
 
-  is_release = @timers.rearm(index)
+  is_release = @timers.is_release(index)
+  @timers.rearm(index, starts_slot: is_release)
   rank = index - @critical.size
   edit task = @optional[rank]
   if task.is_open() {

@@ -7,14 +7,14 @@ import ./time { Span, Ticks }
 // its next job is released, or both.
 type Timer { at: Int, index: Size }
 
-// Slots follow one another from each release, for as long as they fit within the deadline.
-pub data Cycle { period: Span, deadline: Span, slot: Span, next_release: Int }
-  where slot <= deadline and deadline <= period and next_release >= 0
+// Slots follow one another from each release, for as long as the job goes on.
+pub data Cycle { period: Span, slot: Span, next_release: Int }
+  where slot <= period and next_release >= 0
 
 // The cycle of a task whose one slot is its whole deadline.
 pub fn Cycle.whole(timing: Timing) -> Cycle {
   Timing { period, deadline, offset, cost: _ } = timing
-  Cycle { period, deadline, slot: deadline, next_release: offset }
+  Cycle { period, slot: deadline, next_release: offset }
 }
 
 pub type Timers {
@@ -60,23 +60,32 @@ pub fn Timers.due(self, now: Ticks) -> Size? {
   if at > now { none } else { index }
 }
 
-// Sets the timer of the task whose alarm is next again. Returns whether that alarm was a release.
-// It has two callers, and a real call would make the kernel 5% slower.
-pub inline fn Timers.rearm(edit self, index: Size) -> Bool {
-  proved require @is_next(index), @alarm_at(index) <= time.max_ticks
-  spec was = (old @cycles)[index]
-  spec slot_end = (old self).alarm_at(index) + was.slot
+// Whether the alarm that's next, which is this task's, is for a release.
+pub inline fn Timers.is_release(self, index: Size) -> Bool {
+  proved require @is_next(index)
+  claim result == (@alarm_at(index) == @cycles[index].next_release)
 
-  claim result == ((old self).alarm_at(index) == was.next_release)
+  @next_alarm() == @cycles[index].next_release
+}
+
+// Sets the timer of the task whose alarm is next again: for the end of the slot, if its job starts
+// one at this alarm, and otherwise for its next release.
+// It has two callers, and a real call would make the kernel 5% slower.
+pub inline fn Timers.rearm(edit self, index: Size, starts_slot: Bool) {
+  proved require @is_next(index), @alarm_at(index) <= time.max_ticks
+  proved require if starts_slot and @alarm_at(index) != @cycles[index].next_release {
+    @alarm_at(index) + @cycles[index].slot <= @cycles[index].next_release
+  }
+
+  spec was = (old @cycles)[index]
+  spec rang_at = (old self).alarm_at(index)
+
   claim @cycles.size == old @cycles.size
   claim @cycles[index] == Cycle { ..was, next_release: @cycles[index].next_release }
-  claim @cycles[index].next_release == was.next_release + if result { was.period } else { 0 }
+  claim @cycles[index].next_release
+    == was.next_release + if rang_at == was.next_release { was.period } else { 0 }
   claim @alarm_at(index)
-    == if slot_end <= @cycles[index].next_release - was.period + was.deadline {
-      slot_end
-    } else {
-      @cycles[index].next_release
-    }
+    == if starts_slot { rang_at + was.slot } else { @cycles[index].next_release }
 
   claim every other in 0..@cycles.size {
     other == index
@@ -87,17 +96,15 @@ pub inline fn Timers.rearm(edit self, index: Size) -> Bool {
     if (old self).alarm_at(index) <= now { @lag(now) < (old self).lag(now) }
   }
 
-  at = @queue.peek()?.at else panic("each task has a timer")
+  at = @next_alarm()
   edit cycle = @cycles[index]
-  is_release = at == cycle.next_release
-  if is_release { cycle.next_release += cycle.period }
-  slot_end = at + cycle.slot
-  due = cycle.next_release - cycle.period + cycle.deadline
-  next = Timer { at: if slot_end <= due { slot_end } else { cycle.next_release }, index }
+  if at == cycle.next_release { cycle.next_release += cycle.period }
+  next = Timer { at: if starts_slot { at + cycle.slot } else { cycle.next_release }, index }
   @queue.replace_first(next, is_sooner)
   @by_index = proof_only(@by_index.with_item_at(index, next))
-  is_release
 }
+
+inline fn Timers.next_alarm(self) -> Int { @queue.peek()?.at else panic("each task has a timer") }
 
 fn is_sooner(a: Timer, b: Timer) -> Bool { a.at < b.at or a.at == b.at and a.index < b.index }
 
