@@ -211,14 +211,14 @@ meet two faults. A task of several stages is counted as if it released its costl
 every slot. Its response time is that window, plus a slot for each stage before the last.
 
 Admission ignores offsets, and allows for all the tasks being released at once. Its search has no
-cap. 10,000 typical tasks take under a second, but a processor that's all but full can take far
-longer: 20 tasks of cost 1 with periods of 3, 9, 27 and so on take 12 s, and each one more triples
-that.
+cap, and its time grows with the square of the number of tasks. 10,000 take from 0.3 to 3 s, but a
+processor that's all but full can take far longer: 20 tasks of cost 1 with periods of 3, 9, 27 and
+so on take 12 s, and each one more triples that.
 
 If faults come closer than declared, jobs may be withheld, and the report counts those faults. Two
 that do the very same damage to two runs of one stage make a wrong output agree with itself, which
-no vote can notice. The demo's storm shows that. Such an output is published or handed on, so write
-each later stage to cope with any bytes of its input's size.
+no vote can notice. The demo's storm shows that. Such an output is published or handed on, and may
+count as a correction. So write each later stage to cope with any bytes of its input's size.
 
 A stage whose `run_time` is over its cost is stopped at that cost, twice, and its job is withheld.
 Its `compute` is never called, so it takes no real time, even if it would loop or panic.
@@ -261,7 +261,9 @@ and src/schedule.stet says why admission leaves enough room.
   its declared size.
 - Neither a fault nor a rerun changes a stage's input. If a run finishes and no fault has hit it,
   its output is what the stage's `compute` makes of that input.
-- The one place that calls a stage's `compute` is never reached for a stage that's over its cost.
+- The kernel's call of `compute` is never made for a stage that's over its cost. That it has no
+  other such call is only tested.
+- After a release is skipped, the task's timer doesn't ring again until its next usual time.
 - A shorter slot is more urgent, and in a tie the earlier task in the list is. Of the stages that
   have begun and are undecided, only the most urgent runs.
 - While there's such a stage, no time goes to optional work or to idling. Otherwise none goes to
@@ -306,6 +308,10 @@ Admission has a model too. Those and the plain tests cover:
   can then reach each response time, and can make a task that's refused for its deadline miss it.
 - That the kernel recovers from a storm. The promise holds again for the jobs that are released once
   it's over and no stage that has begun is undecided.
+
+Scripts in test/ time long flights. Others release each example on this page from a project of its
+own, and compare what it prints. They do the same for programs that mix staged and ordinary tasks,
+or forbid unplanned panics.
 
 ## Checked as it runs
 A deadline beyond its period, an empty list of stages, a time beyond 2^60, a fault in the past,
