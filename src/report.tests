@@ -34,12 +34,7 @@ test "each number is printed beside its own words" {
 }
 
 // Third runs are a part of the critical ticks. Displaced ticks are a wait, whatever caused it.
-test "the lines about ticks have one form, whatever the numbers are" (drawn: Size) {
-  critical = each(0, 1, drawn)
-  third = each(0, 1, drawn)
-  optional = each(0, 1, drawn)
-  idle = each(0, 1, drawn)
-  displaced = each(0, 1, drawn)
+fn expect_tick_lines(critical: Size, third: Size, optional: Size, idle: Size, displaced: Size) {
   counts = Report {
     critical_ticks: critical,
     third_run_ticks: third,
@@ -52,4 +47,18 @@ test "the lines about ticks have one form, whatever the numbers are" (drawn: Siz
     "ticks          {critical} critical ({third} in third runs), {optional} optional, {idle} idle",
     "displaced      {displaced} ticks in which faults kept optional work waiting",
   ]
+}
+
+test "the lines about ticks keep their form for 0 and 1" {
+  expect_tick_lines(each(0, 1, 2), each(0, 1, 2), each(0, 1, 2), each(0, 1, 2), each(0, 1, 2))
+}
+
+test "and for any other numbers" (
+  critical: Size,
+  third: Size,
+  optional: Size,
+  idle: Size,
+  displaced: Size,
+) {
+  expect_tick_lines(critical, third, optional, idle, displaced)
 }
