@@ -1,6 +1,6 @@
 #!/bin/sh
 # A program has to release from a project of its own, whichever of the package's calls it makes.
-# test/readme_examples.sh covers the ones that aren't here.
+# README.md's examples cover the ones that aren't here.
 set -eu
 . test/importer/release.sh
 

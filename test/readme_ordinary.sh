@@ -1,0 +1,6 @@
+#!/bin/sh
+# Releases the examples in README.md that have no stages.
+set -eu
+. test/importer/readme.sh
+
+expect_examples_release ordinary
