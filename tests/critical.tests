@@ -7,11 +7,11 @@ with Board = Recorder {}
 test "a job runs twice on one reading of its input, and then publishes once" {
   var kernel = Kernel.new(Plan.admit([task(10, 3)], 100))
   kernel.run_until(5)
-  expect Board.events.is_empty()
+  expect Board.events().is_empty()
 
   kernel.run_until(10)
   job = Job { task: 0, number: 1, released: 0 }
-  expect Board.events == [:published(job, 6, right_output(job))] and Board.reads.size == 1
+  expect Board.events() == [:published(job, 6, right_output(job))] and Board.reads().size == 1
   expect kernel.report.critical_ticks == 6 and kernel.report.idle_ticks == 4
 }
 
@@ -30,7 +30,7 @@ test "runs that end early give their time back" {
 test "a job that's over its cost is stopped and withheld, and no other job pays for it" {
   var kernel = Kernel.new(Plan.admit([taking(task(10, 2), [1000]), task(20, 2)], 100))
   kernel.run_until(10)
-  expect Board.events[0] == :withheld(Job { task: 0, number: 1, released: 0 }, 4, :no_match)
+  expect Board.events()[0] == :withheld(Job { task: 0, number: 1, released: 0 }, 4, :no_match)
   expect Board.publications() == [(1, 8)]
   expect kernel.report.over_cost == 1 and kernel.report.withheld() == 1
 }
@@ -40,7 +40,7 @@ test "each job's own input decides how long it takes, and whether it's over its 
   var kernel = Kernel.new(Plan.admit([taking(task(10, 3), [3, 1, 4, 2])], 100))
   kernel.run_until(40)
   expect Board.publications() == [(0, 2), (0, 24), (0, 36)] and kernel.report.over_cost == 1
-  expect Board.events[1] == :withheld(Job { task: 0, number: 2, released: 10 }, 16, :no_match)
+  expect Board.events()[1] == :withheld(Job { task: 0, number: 2, released: 10 }, 16, :no_match)
 }
 
 test "a job's input and output each have the size that was declared for it" {
@@ -50,8 +50,8 @@ test "a job's input and output each have the size that was declared for it" {
     Kernel.new(Plan.admit([CriticalTask { ..task(10, 3), input_size, output_size }], 100))
   kernel.run_until(10)
   job = Job { task: 0, number: 1, released: 0 }
-  expect Board.reads == [(job, input_size)]
-  expect Board.events == [:published(job, 6, right_output(job, input_size, output_size))]
+  expect Board.reads() == [(job, input_size)]
+  expect Board.events() == [:published(job, 6, right_output(job, input_size, output_size))]
 }
 
 test "a kernel with no tasks is idle" {

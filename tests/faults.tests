@@ -16,8 +16,8 @@ fn run_with(tasks: [CriticalTask], faults: [(Ticks, Damage)], end: Ticks) -> Ker
 test "a third run corrects a fault in any tick of the first two" {
   damage: Damage = each(:flip(0), :flip(15), :flip(1000), :hang)
   report = run_with([task(9, 3)], [(each(0..6), damage)], 9).report
-  expect Board.events == [:published(first_job, 9, right_output(first_job))]
-    and Board.reads.size == 1
+  expect Board.events() == [:published(first_job, 9, right_output(first_job))]
+    and Board.reads().size == 1
   expect report.corrections == 1 and report.third_run_ticks == 3
 }
 
@@ -39,14 +39,14 @@ test "a run that hangs is stopped at its declared cost" {
 
 test "two faults in one job withhold its output, and the next job is unharmed" {
   report = run_with([task(10, 3)], [(4, :flip(1)), (0, :flip(0))], 20).report
-  expect Board.events[0] == :withheld(first_job, 9, :no_match)
+  expect Board.events()[0] == :withheld(first_job, 9, :no_match)
   expect Board.publications() == [(0, 16)]
   expect report.withheld_no_match == 1 and report.faults_too_close == 1
 }
 
 test "when faults use more than the reserve, a late job is withheld at its deadline" {
   report = run_with([task(10, 2), task(10, 2)], [(0, :hang), (6, :hang)], 20).report
-  expect Board.events[1] == :withheld(Job { ..first_job, task: 1 }, 10, :late)
+  expect Board.events()[1] == :withheld(Job { ..first_job, task: 1 }, 10, :late)
   expect Board.publications() == [(0, 6), (0, 14), (1, 18)] and report.withheld_late == 1
 }
 
@@ -54,7 +54,7 @@ test "when faults use more than the reserve, a late job is withheld at its deadl
 // declared.
 test "two faults that do the very same damage outvote the truth, and are reported as too close" {
   report = run_with([task(10, 3)], [(0, :flip(0)), (3, :flip(0))], 10).report
-  expect Board.events == [:published(first_job, 6, [0, 255])] and report.faults_too_close == 1
+  expect Board.events() == [:published(first_job, 6, [0, 255])] and report.faults_too_close == 1
 }
 
 // The damage can only be seen from outside if two runs suffer it.
@@ -62,7 +62,7 @@ test "a flip counts bits from the lowest of the first byte, and wraps around the
   bit = each(0..130)
   wide = CriticalTask { ..task(10, 3), output_size: 7 }
   _ = run_with([wide], [(0, :flip(bit)), (3, :flip(bit))], 10)
-  [:published(_, _, output)] = Board.events else panic("the two runs agree")
+  [:published(_, _, output)] = Board.events() else panic("the two runs agree")
   right = right_output(first_job, output_size: 7)
   expect (output + [0]).load_le64(0) ^ (right + [0]).load_le64(0) == u64(1) << (bit % 56)
 }
@@ -77,5 +77,5 @@ fn do_nothing(_input: [u8], edit _output: [u8]) {}
 test "an empty output has no bit to flip" {
   silent = CriticalTask { ..task(10, 3), output_size: 0, compute: do_nothing }
   _ = run_with([silent], [(0, :flip(3))], 10)
-  expect Board.events == [:published(first_job, 6, [])]
+  expect Board.events() == [:published(first_job, 6, [])]
 }

@@ -19,20 +19,20 @@ fn run_with(critical: [CriticalTask], optional: [Timing], faults: [Ticks]) -> Re
 
 test "optional work uses the reserve when there's no fault" {
   report = run_with([task(20, 6)], [chore(8, 20)], [])
-  expect Board.events.last() == :optional(first_job, 20, :finished)
+  expect Board.events().last() == :optional(first_job, 20, :finished)
   expect report.optional_ticks == 8 and report.idle_ticks == 0 and report.displaced_ticks == 0
 }
 
 test "a third run takes the reserve back, and the optional job is dropped at its deadline" {
   report = run_with([task(20, 6)], [chore(7, 19)], [0])
   expect Board.publications() == [(0, 18)]
-  expect Board.events.last() == :optional(first_job, 19, :dropped)
+  expect Board.events().last() == :optional(first_job, 19, :dropped)
   expect report.displaced_ticks == 6 and report.optional_dropped == 1
 }
 
 test "a critical release preempts optional work at once, however near its deadline is" {
   _ = run_with([task(20, 2, offset: 1)], [chore(2, 2)], [1])
-  expect Board.events[0] == :optional(first_job, 2, :dropped) and Board.publications() == [(0, 7)]
+  expect Board.events()[0] == :optional(first_job, 2, :dropped) and Board.publications() == [(0, 7)]
 }
 
 test "work is displaced even if it arrives after the third run has ended" {
@@ -76,7 +76,7 @@ test "the report doesn't blame third runs for the time that a hung run took" {
 
 test "an earlier optional task goes first" {
   _ = run_with([], [chore(3, 20), chore(1, 3)], [])
-  expect Board.events
+  expect Board.events()
     == [:optional(first_job, 3, :finished), :optional(Job { ..first_job, task: 1 }, 3, :dropped)]
 }
 

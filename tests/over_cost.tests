@@ -1,20 +1,9 @@
 // A stage that's over its cost takes no real time. If it did, these tests wouldn't end in theirs.
 import rerun {
-  CriticalTask, Fault, Kernel, Plan, Report, Span, Stage, StagedPlan, StagedTask, Ticks, Timing,
+  CriticalTask, Fault, Kernel, Plan, Report, Span, Stage, StagedPlan, StagedTask, Timing,
 }
-import rerun/board { Board, Job, OptionalEnd, Withheld }
-
-// Gives each task's jobs these one-byte inputs, in order.
-type Sensor { inputs: List<u8> }
-
-Sensor is Board {
-  fn read_input(self, job: Job, edit input: [u8]) { input[0] = @inputs[job.number - 1] }
-  fn publish(self, _job: Job, _now: Ticks, _output: [u8]) {}
-  fn withhold(self, _job: Job, _now: Ticks, _reason: Withheld) {}
-  fn end_optional(self, _job: Job, _now: Ticks, _end: OptionalEnd) {}
-}
-
-fn add_one(input: [u8], edit output: [u8]) { output[0] = input[0] + 1 }
+import rerun/board { Board, Job }
+import ./rig { Recorder, add_one }
 
 fn try_every_order(input: [u8], edit output: [u8]) { output[0] = u8.wrap(count_orders(input[0])) }
 
@@ -31,7 +20,7 @@ fn factorial_ticks(input: [u8]) -> Span {
 }
 
 test "a planner with too many stops holds up no other job"
-    with Board = Sensor { inputs: [5, 13, 5] } {
+    with Board = Recorder { inputs: [5, 13, 5] } {
   planner = CriticalTask {
     timing: Timing { period: 1000, deadline: 1000, cost: 120 },
     input_size: 1,
@@ -67,7 +56,7 @@ fn give_up(_input: [u8], edit _output: [u8]) { panic("there's no route") }
 fn a_million_ticks(_input: [u8]) -> Span { 1_000_000 }
 
 test "a stage that would never end, or would panic, is only withheld"
-    with Board = Sensor { inputs: [21] } {
+    with Board = Recorder { inputs: [21] } {
   var second = Stage { cost: 3, output_size: 2, compute: never_end, run_time: a_million_ticks }
   if each(false, true) { second.compute = give_up }
   stages = [Stage { cost: 3, output_size: 1, compute: add_one }, second]

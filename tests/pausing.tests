@@ -11,11 +11,11 @@ fn lander(offset: Ticks = 0, optional: [Timing] = []) -> Kernel {
 }
 
 // Each of these lists a job's number, and the time at which it was read or published.
-fn reads() -> List<(Int, Int)> {
+fn read_times() -> List<(Int, Int)> {
   Board.read_input.calls.map(call => (call.args.job.number, Int(call.args.job.released)))
 }
 
-fn published() -> List<(Int, Int)> {
+fn publish_times() -> List<(Int, Int)> {
   Board.publish.calls.map(call => (call.args.job.number, Int(call.args.now)))
 }
 
@@ -26,7 +26,7 @@ test "a paused task's releases are skipped, and leave a gap in its jobs' numbers
   kernel.run_until(25)
   kernel.resume(0)
   kernel.run_until(40)
-  expect reads() == [(1, 0), (4, 30)] and published() == [(1, 4), (4, 34)]
+  expect read_times() == [(1, 0), (4, 30)] and publish_times() == [(1, 4), (4, 34)]
   expect kernel.report == Report { released: 2, published: 2, critical_ticks: 8, idle_ticks: 32 }
 }
 
@@ -37,7 +37,7 @@ test "a release in that very tick is skipped after a pause, and happens after a 
   kernel.run_until(20)
   kernel.resume(0)
   kernel.run_until(30)
-  expect reads() == [(1, 0), (3, 20)] and published() == [(1, 4), (3, 24)]
+  expect read_times() == [(1, 0), (3, 20)] and publish_times() == [(1, 4), (3, 24)]
 }
 
 test "a task can be paused before the first tick, and its times still count from its offset" {
@@ -47,7 +47,7 @@ test "a task can be paused before the first tick, and its times still count from
   kernel.resume(0)
   kernel.run_until(30)
   job = Job { task: 0, number: 3, released: 23 }
-  expect reads() == [(3, 23)] and Board.events == [:published(job, 27, right_output(job))]
+  expect read_times() == [(3, 23)] and Board.events() == [:published(job, 27, right_output(job))]
 }
 
 test "optional work gets a paused task's time, and a fault in that time spoils nothing" {
@@ -56,8 +56,7 @@ test "optional work gets a paused task's time, and a fault in that time spoils n
   kernel.run_until(9)
   kernel.pause(0)
   kernel.run_until(31)
-  expect Board.end_optional.calls.map(call => (call.args.now, call.args.end))
-    == [(10, :dropped), (18, :finished), (28, :finished)]
+  expect Board.optional_ends() == [(10, :dropped), (18, :finished), (28, :finished)]
   expect kernel.report == Report {
     released: 1,
     published: 1,
@@ -95,7 +94,7 @@ test "pausing or resuming a second time does nothing" {
   }
 
   kernel.run_until(20)
-  expect published() == [(1, 4), (2, 14)]
+  expect publish_times() == [(1, 4), (2, 14)]
 }
 
 test "one resume undoes any number of pauses, and an early one isn't saved up" {
@@ -106,7 +105,7 @@ test "one resume undoes any number of pauses, and an early one isn't saved up" {
   kernel.pause(0)
   kernel.resume(0)
   kernel.run_until(20)
-  expect published() == [(2, 14)]
+  expect publish_times() == [(2, 14)]
 }
 
 test "a position outside the list is the caller's mistake, even if there's an optional task" {
@@ -126,7 +125,7 @@ test "a job that was released before the pause is still published on time" {
   kernel.pause(0)
   kernel.run_until(40)
   job = Job { task: 0, number: 1, released: 0 }
-  expect reads() == [(1, 0)] and Board.events == [:published(job, 6, right_output(job))]
+  expect read_times() == [(1, 0)] and Board.events() == [:published(job, 6, right_output(job))]
   expect kernel.report.critical_ticks == 6
 }
 
@@ -136,7 +135,7 @@ test "a job that's late as a release is skipped is still reported, under its own
   kernel.run_until(10)
   kernel.pause(1)
   kernel.run_until(30)
-  expect Board.events.filter(event => event is :withheld(_, _, _))
+  expect Board.events().filter(event => event is :withheld(_, _, _))
     == [:withheld(Job { task: 1, number: 1, released: 0 }, 10, :late)]
-  expect Board.reads.count(((job, _)) => job.task == 1) == 1
+  expect Board.reads().count(((job, _)) => job.task == 1) == 1
 }

@@ -8,37 +8,75 @@ pub type Event =
   | withheld(Job, Int, Withheld)
   | optional(Job, Int, OptionalEnd)
 
-// `reads` has each job whose input was read, and the size of the buffer that came with it.
-pub data Recorder { events: List<Event> = [], reads: List<(Job, Size)> = [] }
+// A reading holds the size of the buffer that came with it.
+pub type Call = read(Job, Size) | ended(Event)
+
+pub data Recorder {
+  // One-byte inputs, which each task's jobs get in turn. Without these, a job gets `input_of`.
+  inputs: List<u8> = [],
+  calls: List<Call> = [],
+}
 
 pub Recorder is Board {
   fn read_input(edit self, job: Job, edit input: [u8]) {
-    @reads.push((job, input.size))
-    input.copy_from(input_of(job, input.size))
+    @calls.push(:read(job, input.size))
+    if @inputs.is_empty() {
+      input.copy_from(input_of(job, input.size))
+    } else {
+      input[0] = @inputs[(job.number - 1) % @inputs.size]
+    }
   }
 
   fn publish(edit self, job: Job, now: Ticks, output: [u8]) {
-    @events.push(:published(job, now, copy output))
+    @calls.push(:ended(:published(job, now, copy output)))
   }
 
   fn withhold(edit self, job: Job, now: Ticks, reason: Withheld) {
-    @events.push(:withheld(job, now, reason))
+    @calls.push(:ended(:withheld(job, now, reason)))
   }
 
   fn end_optional(edit self, job: Job, now: Ticks, end: OptionalEnd) {
-    @events.push(:optional(job, now, end))
+    @calls.push(:ended(:optional(job, now, end)))
   }
+}
+
+pub fn Recorder.reads(self) -> List<(Job, Size)> {
+  @calls.filter_map(call => if call is :read(job, size) { some((job, size)) } else { none })
+}
+
+pub fn Recorder.events(self) -> List<Event> {
+  @calls.filter_map(call => if call is :ended(event) { some(event) } else { none })
 }
 
 // Lists each published job's task, and the time of its output.
 pub fn Recorder.publications(self) -> List<(Int, Int)> {
-  var found = List<(Int, Int)>()
-  for event in @events {
-    if event is :published(job, now, _) { found.push((job.task, now)) }
-  }
-
-  found
+  @events().filter_map(event => {
+    if event is :published(job, now, _) { some((Int(job.task), now)) } else { none }
+  })
 }
+
+// Each of these lists the time of an ending, and what the board was told then.
+pub fn Recorder.outputs(self) -> List<(Int, List<u8>)> {
+  @events().filter_map(event => {
+    if event is :published(_, now, output) { some((now, output)) } else { none }
+  })
+}
+
+pub fn Recorder.withholdings(self) -> List<(Int, Withheld)> {
+  @events().filter_map(event => {
+    if event is :withheld(_, now, reason) { some((now, reason)) } else { none }
+  })
+}
+
+pub fn Recorder.optional_ends(self) -> List<(Int, OptionalEnd)> {
+  @events().filter_map(event => {
+    if event is :optional(_, now, end) { some((now, end)) } else { none }
+  })
+}
+
+// Calculations on one byte.
+pub fn add_one(input: [u8], edit output: [u8]) { output[0] = input[0] +% 1 }
+pub fn double(input: [u8], edit output: [u8]) { output[0] = input[0] *% 2 }
 
 // Jobs get different inputs, so that one can't pass with another's output.
 pub fn input_of(job: Job, size: Size) -> List<u8> {

@@ -61,7 +61,7 @@ pub fn observe(scenario: Scenario, stride: Span = 1000) -> Outcome {
     run_in_strides(edit kernel, scenario.end, stride)
   }
 
-  Outcome { events: recorder.events, reads: recorder.reads, report: kernel.report }
+  Outcome { events: recorder.events(), reads: recorder.reads(), report: kernel.report }
 }
 
 pub fn draw_timing(edit rng: Rng) -> Timing {

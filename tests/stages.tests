@@ -1,33 +1,9 @@
 import rerun { Damage, Fault, Kernel, Report, Span, Stage, StagedPlan, StagedTask, Ticks, Timing }
-import rerun/board { Board, Job, OptionalEnd, Withheld }
+import rerun/board { Board }
+import ./rig { Recorder, add_one, double }
 
-// This board gives every job an input of 20.
-type Sensor {}
+with Board = Recorder { inputs: [20] }
 
-Sensor is Board {
-  fn read_input(self, _job: Job, edit input: [u8]) { input[0] = 20 }
-  fn publish(self, _job: Job, _now: Ticks, _output: [u8]) {}
-  fn withhold(self, _job: Job, _now: Ticks, _reason: Withheld) {}
-  fn end_optional(self, _job: Job, _now: Ticks, _end: OptionalEnd) {}
-}
-
-with Board = Sensor {}
-
-// Each of these lists the time of an ending, and what the board was told then.
-fn published() -> List<(Ticks, List<u8>)> {
-  Board.publish.calls.map(call => (call.args.now, call.args.output))
-}
-
-fn withheld() -> List<(Ticks, Withheld)> {
-  Board.withhold.calls.map(call => (call.args.now, call.args.reason))
-}
-
-fn optional_ends() -> List<(Ticks, OptionalEnd)> {
-  Board.end_optional.calls.map(call => (call.args.now, call.args.end))
-}
-
-fn add_one(input: [u8], edit output: [u8]) { output[0] = input[0] +% 1 }
-fn double(input: [u8], edit output: [u8]) { output[0] = input[0] *% 2 }
 fn subtract_three(input: [u8], edit output: [u8]) { output[0] = input[0] -% 3 }
 
 // Its right output is 39.
@@ -67,8 +43,8 @@ test "each stage begins with its slot, and optional work has the time between" {
   }
 
   expect busy == [0, 1, 2, 3, 10, 11, 12, 13, 14, 15, 20, 21]
-  expect Board.read_input.calls.size == 1 and published() == [(22, [39])]
-  expect optional_ends() == [(30, :finished)]
+  expect Board.read_input.calls.size == 1 and Board.outputs() == [(22, [39])]
+  expect Board.optional_ends() == [(30, :finished)]
   expect kernel.report.critical_ticks == 12 and kernel.report.optional_ticks == 18
 }
 
@@ -76,7 +52,7 @@ test "a fault in every stage is corrected in each" {
   faults: List<(Ticks, Damage)> = [(0, :flip(0)), (10, :flip(0)), (20, :hang)]
   var kernel = start([chain()], faults: faults, optional: [chore])
   kernel.run_until(31)
-  expect published() == [(23, [39])] and optional_ends() == [(30, :dropped)]
+  expect Board.outputs() == [(23, [39])] and Board.optional_ends() == [(30, :dropped)]
 
   report = kernel.report
   expect report.published == 1 and report.corrections == 3 and report.faults_too_close == 0
@@ -86,8 +62,8 @@ test "a fault in every stage is corrected in each" {
 test "a stage with no match withholds its job at once, and the next job starts afresh" {
   var kernel = start([chain()], faults: [(10, :flip(0)), (13, :flip(1))])
   kernel.run_until(60)
-  expect withheld() == [(19, :no_match)] and Board.withhold.calls[0].args.job.number == 1
-  expect published() == [(52, [39])] and Board.publish.calls[0].args.job.number == 2
+  expect Board.withholdings() == [(19, :no_match)] and Board.withhold.calls[0].args.job.number == 1
+  expect Board.outputs() == [(52, [39])] and Board.publish.calls[0].args.job.number == 2
   expect kernel.report.corrections == 0 and kernel.report.critical_ticks == 25
 }
 
@@ -102,14 +78,14 @@ test "a stage that's over its cost is stopped at it, and counts once it has begu
 
   kernel.run_until(30)
   report = kernel.report
-  expect withheld() == [(16, :no_match)] and published().is_empty()
+  expect Board.withholdings() == [(16, :no_match)] and Board.outputs().is_empty()
   expect report.released == 1 and report.over_cost == 1 and report.critical_ticks == 10
 }
 
 test "a staged task outranks an ordinary one by its slot" {
   var kernel = start([ordinary(30), chain(60, 60)], 20)
   kernel.run_until(60)
-  expect published() == [(8, [21]), (42, [39])]
+  expect Board.outputs() == [(8, [21]), (42, [39])]
 }
 
 test "a stage may be agreed exactly as its slot ends" {
@@ -121,19 +97,19 @@ test "a stage may be agreed exactly as its slot ends" {
   expect kernel.report.corrections == 1
 
   kernel.run_until(60)
-  expect published() == [(17, [21]), (28, [39])] and withheld().is_empty()
+  expect Board.outputs() == [(17, [21]), (28, [39])] and Board.withholdings().is_empty()
 }
 
 test "a stage that's undecided as its slot ends makes its job late" {
   var kernel = start([ordinary(6, offset: 13), chain(60, 39)], 13, [(13, :flip(0)), (19, :flip(0))])
   kernel.run_until(26)
-  expect published() == [(19, [21])] and withheld().is_empty()
+  expect Board.outputs() == [(19, [21])] and Board.withholdings().is_empty()
 
   kernel.run_until(27)
-  expect withheld() == [(26, :late)]
+  expect Board.withholdings() == [(26, :late)]
 
   kernel.run_until(60)
-  expect published().size == 1 and kernel.report.critical_ticks == 17
+  expect Board.outputs().size == 1 and kernel.report.critical_ticks == 17
 }
 
 test "the last slot ends before the deadline if rounding left ticks over" {
@@ -142,19 +118,19 @@ test "the last slot ends before the deadline if rounding left ticks over" {
   task.stages.swap(1, 2)
   var kernel = start([ordinary(6, offset: 26), task], 13, [(26, :hang), (32, :hang)])
   kernel.run_until(60)
-  expect withheld() == [(39, :late)]
+  expect Board.withholdings() == [(39, :late)]
 }
 
 test "a correction counts even if its job is later withheld" {
   var kernel = start([chain()], faults: [(0, :hang), (10, :hang), (13, :hang)])
   kernel.run_until(30)
-  expect withheld() == [(16, :no_match)] and kernel.report.corrections == 1
+  expect Board.withholdings() == [(16, :no_match)] and kernel.report.corrections == 1
 }
 
 test "a fault between stages spoils nothing" {
   var kernel = start([chain()], faults: [(each(4, 9, 16, 19), each(Damage.hang, :flip(0)))])
   kernel.run_until(30)
-  expect published() == [(22, [39])] and kernel.report.corrections == 0
+  expect Board.outputs() == [(22, [39])] and kernel.report.corrections == 0
 }
 
 test "a stage that never began makes up for no displaced time" {
@@ -169,7 +145,7 @@ test "a stage that never began makes up for no displaced time" {
 test "two faults that do the very same damage to a stage hand a wrong output on" {
   var kernel = start([chain()], faults: [(0, :flip(0)), (2, :flip(0))])
   kernel.run_until(30)
-  expect published() == [(22, [37])] and kernel.report.faults_too_close == 1
+  expect Board.outputs() == [(22, [37])] and kernel.report.faults_too_close == 1
 }
 
 fn one_tick_if_odd(input: [u8]) -> Span {
@@ -181,7 +157,7 @@ test "a stage's run time depends on its own input, and not on the job's" {
   task.stages[1].run_time = one_tick_if_odd
   var kernel = start([task])
   kernel.run_until(30)
-  expect published() == [(22, [39])] and kernel.report.critical_ticks == 8
+  expect Board.outputs() == [(22, [39])] and kernel.report.critical_ticks == 8
 }
 
 // This adds to its output, so it goes wrong unless that starts as zeros.
@@ -202,7 +178,7 @@ test "each stage has buffers of just its own sizes, in every job" {
     right = List.filled(size, u8.wrap(right.sum(each => Int(each)) + right.size))
   }
 
-  expect published() == [(22, right), (52, right)]
+  expect Board.outputs() == [(22, right), (52, right)]
 }
 
 test "stages run to the end of time" {
@@ -210,7 +186,7 @@ test "stages run to the end of time" {
   var kernel =
     start([chain(most, most), StagedTask { ..chain(most, most), offset: most - 1 }], most)
   kernel.run_until(most)
-  expect published() == [(most / 3 * 2 + 2, [39])] and kernel.report.released == 2
+  expect Board.outputs() == [(most / 3 * 2 + 2, [39])] and kernel.report.released == 2
 }
 
 test "a paused task skips whole jobs" {
@@ -220,7 +196,7 @@ test "a paused task skips whole jobs" {
   kernel.run_until(45)
   kernel.resume(0)
   kernel.run_until(90)
-  expect published() == [(22, [39]), (82, [39])] and kernel.report.critical_ticks == 24
+  expect Board.outputs() == [(22, [39]), (82, [39])] and kernel.report.critical_ticks == 24
   expect Board.publish.calls.map(call => call.args.job.number) == [1, 3]
 }
 
@@ -229,7 +205,7 @@ test "a job that was released before a pause goes through all of its stages" {
   kernel.run_until(each(1..22))
   kernel.pause(0)
   kernel.run_until(90)
-  expect published() == [(22, [39])] and withheld().is_empty()
+  expect Board.outputs() == [(22, [39])] and Board.withholdings().is_empty()
   expect kernel.report.released == 1 and kernel.report.critical_ticks == 12
 }
 
