@@ -1,9 +1,7 @@
 // A stage that's over its cost takes no real time. If it did, these tests wouldn't end in theirs.
-import rerun {
-  CriticalTask, Fault, Kernel, Plan, Report, Span, Stage, StagedPlan, StagedTask, Timing,
-}
+import rerun { CriticalTask, Report, Span, Stage, StagedTask, Timing }
 import rerun/board { Board, Job }
-import ./rig { Recorder, add_one }
+import ./rig { Recorder, add_one, start, start_staged }
 
 fn try_every_order(input: [u8], edit output: [u8]) { output[0] = u8.wrap(count_orders(input[0])) }
 
@@ -31,7 +29,7 @@ test "a planner with too many stops holds up no other job"
 
   timing = Timing { period: 1000, deadline: 100, cost: 10 }
   steering = CriticalTask { timing, input_size: 1, output_size: 1, compute: add_one }
-  var kernel = Kernel.new(Plan.admit([planner, steering], 1000))
+  var kernel = start([planner, steering], 1000)
   kernel.run_until(3000)
   expect Board.publish.calls.map(call => (call.args.job.task, call.args.now, call.args.output[0]))
     == [(1, 20, 6), (0, 260, 120), (1, 1020, 14), (1, 2020, 6), (0, 2260, 120)]
@@ -61,8 +59,7 @@ test "a stage that would never end, or would panic, is only withheld"
   if each(false, true) { second.compute = give_up }
   stages = [Stage { cost: 3, output_size: 1, compute: add_one }, second]
   route = StagedTask { period: 40, deadline: 40, input_size: 1, stages }
-  var kernel = Kernel.staged(StagedPlan.admit([route], 10))
-  kernel.inject(Fault { at: 21, damage: :flip(0) })
+  var kernel = start_staged([route], 10, [(21, :flip(0))])
   kernel.run_until(40)
   expect Board.publish never called
   expect Board.withhold.calls.map(call => (call.args.job.number, call.args.now, call.args.reason))

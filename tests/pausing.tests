@@ -2,12 +2,12 @@ import rerun { Fault, Kernel, Plan, Report, Ticks, Timing }
 import sim
 import tasks
 import rerun/board { Board, Job }
-import ./rig { Recorder, right_output, task }
+import ./rig { Recorder, right_output, start, task }
 
 with Board = Recorder {}
 
 fn lander(offset: Ticks = 0, optional: [Timing] = []) -> Kernel {
-  Kernel.new(Plan.admit([task(10, 2, offset)], 50), optional)
+  start([task(10, 2, offset)], 50, optional: optional)
 }
 
 // Each of these lists a job's number, and the time at which it was read or published.
@@ -130,8 +130,7 @@ test "a job that was released before the pause is still published on time" {
 }
 
 test "a job that's late as a release is skipped is still reported, under its own number" {
-  var kernel = Kernel.new(Plan.admit([task(5, 1), task(10, 2)], 50))
-  for at in [0, 3, 5] { kernel.inject(Fault { at, damage: :hang }) }
+  var kernel = start([task(5, 1), task(10, 2)], 50, [(0, :hang), (3, :hang), (5, :hang)])
   kernel.run_until(10)
   kernel.pause(1)
   kernel.run_until(30)

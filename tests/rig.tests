@@ -1,5 +1,7 @@
-// A board that records what it's told, and tasks to run on it.
-import rerun { CriticalTask, Span, Stage, Ticks, Timing }
+// A board that records what it's told, and tasks and kernels to run on it.
+import rerun {
+  CriticalTask, Damage, Fault, Kernel, Plan, Span, Stage, StagedPlan, StagedTask, Ticks, Timing,
+}
 import rerun/board { Board, Job, OptionalEnd, Withheld }
 
 // Each case holds the job and the time.
@@ -78,6 +80,8 @@ pub fn Recorder.optional_ends(self) -> List<(Int, OptionalEnd)> {
 pub fn add_one(input: [u8], edit output: [u8]) { output[0] = input[0] +% 1 }
 pub fn double(input: [u8], edit output: [u8]) { output[0] = input[0] *% 2 }
 
+pub const first_job = Job { task: 0, number: 1, released: 0 }
+
 // Jobs get different inputs, so that one can't pass with another's output.
 pub fn input_of(job: Job, size: Size) -> List<u8> {
   List.filled_by(size, at => u8.wrap(at / 2 + if at % 2 == 0 { job.task } else { job.number }))
@@ -140,4 +144,28 @@ pub fn stage_of(position: Size, cost: Span, output_size: Size, run_times: List<S
     compute: calculate_within(_, _, position, cost, run_times),
     run_time: choose_run_time(_, run_times),
   }
+}
+
+// Each of these admits the tasks, and returns their kernel with the faults injected.
+pub fn start(
+  tasks: [CriticalTask],
+  fault_spacing: Span = 100,
+  faults: [(Ticks, Damage)] = [],
+  optional: [Timing] = [],
+) -> Kernel {
+  with_faults(Kernel.new(Plan.admit(tasks, fault_spacing), optional), faults)
+}
+
+pub fn start_staged(
+  tasks: [StagedTask],
+  fault_spacing: Span = 10,
+  faults: [(Ticks, Damage)] = [],
+  optional: [Timing] = [],
+) -> Kernel {
+  with_faults(Kernel.staged(StagedPlan.admit(tasks, fault_spacing), optional), faults)
+}
+
+fn with_faults(take kernel: Kernel, faults: [(Ticks, Damage)]) -> Kernel {
+  for (at, damage) in faults { kernel.inject(Fault { at, damage }) }
+  kernel
 }

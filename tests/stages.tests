@@ -1,6 +1,6 @@
-import rerun { Damage, Fault, Kernel, Report, Span, Stage, StagedPlan, StagedTask, Ticks, Timing }
+import rerun { Damage, Span, Stage, StagedTask, Ticks, Timing }
 import rerun/board { Board }
-import ./rig { Recorder, add_one, double }
+import ./rig { Recorder, add_one, double, start_staged }
 
 with Board = Recorder { inputs: [20] }
 
@@ -24,19 +24,8 @@ fn ordinary(deadline: Span, offset: Ticks = 0) -> StagedTask {
 
 const chore = Timing { period: 30, deadline: 30, cost: 18 }
 
-fn start(
-  tasks: [StagedTask],
-  fault_spacing: Span = 10,
-  faults: [(Ticks, Damage)] = [],
-  optional: [Timing] = [],
-) -> Kernel {
-  var kernel = Kernel.staged(StagedPlan.admit(tasks, fault_spacing), optional)
-  for (at, damage) in faults { kernel.inject(Fault { at, damage }) }
-  kernel
-}
-
 test "each stage begins with its slot, and optional work has the time between" {
-  var kernel = start([chain()], optional: [chore]), busy = List<Int>()
+  var kernel = start_staged([chain()], optional: [chore]), busy = List<Int>()
   for tick in 0..30 {
     kernel.run_until(tick + 1)
     if kernel.report.critical_ticks > busy.size { busy.push(tick) }
@@ -50,7 +39,7 @@ test "each stage begins with its slot, and optional work has the time between" {
 
 test "a fault in every stage is corrected in each" {
   faults: List<(Ticks, Damage)> = [(0, :flip(0)), (10, :flip(0)), (20, :hang)]
-  var kernel = start([chain()], faults: faults, optional: [chore])
+  var kernel = start_staged([chain()], faults: faults, optional: [chore])
   kernel.run_until(31)
   expect Board.outputs() == [(23, [39])] and Board.optional_ends() == [(30, :dropped)]
 
@@ -60,7 +49,7 @@ test "a fault in every stage is corrected in each" {
 }
 
 test "a stage with no match withholds its job at once, and the next job starts afresh" {
-  var kernel = start([chain()], faults: [(10, :flip(0)), (13, :flip(1))])
+  var kernel = start_staged([chain()], faults: [(10, :flip(0)), (13, :flip(1))])
   kernel.run_until(60)
   expect Board.withholdings() == [(19, :no_match)] and Board.withhold.calls[0].args.job.number == 1
   expect Board.outputs() == [(52, [39])] and Board.publish.calls[0].args.job.number == 2
@@ -72,7 +61,7 @@ fn four_ticks(_input: [u8]) -> Span { 4 }
 test "a stage that's over its cost is stopped at it, and counts once it has begun" {
   var task = chain()
   task.stages[1].run_time = four_ticks
-  var kernel = start([task])
+  var kernel = start_staged([task])
   kernel.run_until(10)
   expect kernel.report.over_cost == 0
 
@@ -83,13 +72,13 @@ test "a stage that's over its cost is stopped at it, and counts once it has begu
 }
 
 test "a staged task outranks an ordinary one by its slot" {
-  var kernel = start([ordinary(30), chain(60, 60)], 20)
+  var kernel = start_staged([ordinary(30), chain(60, 60)], 20)
   kernel.run_until(60)
   expect Board.outputs() == [(8, [21]), (42, [39])]
 }
 
 test "a stage may be agreed exactly as its slot ends" {
-  var kernel = start([ordinary(6, offset: 13), chain(60, 39)], 13, [(19, :flip(0))])
+  var kernel = start_staged([ordinary(6, offset: 13), chain(60, 39)], 13, [(19, :flip(0))])
   kernel.run_until(25)
   expect kernel.report.corrections == 0
 
@@ -101,7 +90,8 @@ test "a stage may be agreed exactly as its slot ends" {
 }
 
 test "a stage that's undecided as its slot ends makes its job late" {
-  var kernel = start([ordinary(6, offset: 13), chain(60, 39)], 13, [(13, :flip(0)), (19, :flip(0))])
+  var kernel =
+    start_staged([ordinary(6, offset: 13), chain(60, 39)], 13, [(13, :flip(0)), (19, :flip(0))])
   kernel.run_until(26)
   expect Board.outputs() == [(19, [21])] and Board.withholdings().is_empty()
 
@@ -116,19 +106,19 @@ test "the last slot ends before the deadline if rounding left ticks over" {
   // The chain's slots end at 13, 26 and 39. The other task's third run delays its last stage.
   var task = chain(60, each(39, 40, 41))
   task.stages.swap(1, 2)
-  var kernel = start([ordinary(6, offset: 26), task], 13, [(26, :hang), (32, :hang)])
+  var kernel = start_staged([ordinary(6, offset: 26), task], 13, [(26, :hang), (32, :hang)])
   kernel.run_until(60)
   expect Board.withholdings() == [(39, :late)]
 }
 
 test "a correction counts even if its job is later withheld" {
-  var kernel = start([chain()], faults: [(0, :hang), (10, :hang), (13, :hang)])
+  var kernel = start_staged([chain()], faults: [(0, :hang), (10, :hang), (13, :hang)])
   kernel.run_until(30)
   expect Board.withholdings() == [(16, :no_match)] and kernel.report.corrections == 1
 }
 
 test "a fault between stages spoils nothing" {
-  var kernel = start([chain()], faults: [(each(4, 9, 16, 19), each(Damage.hang, :flip(0)))])
+  var kernel = start_staged([chain()], faults: [(each(4, 9, 16, 19), each(Damage.hang, :flip(0)))])
   kernel.run_until(30)
   expect Board.outputs() == [(22, [39])] and kernel.report.corrections == 0
 }
@@ -136,14 +126,14 @@ test "a fault between stages spoils nothing" {
 test "a stage that never began makes up for no displaced time" {
   // The third run takes ticks 16 to 18, and then the last stage's 2 ticks are saved.
   greedy = Timing { ..chore, cost: 30 }
-  var kernel = start([chain()], faults: [(10, :flip(0)), (13, :flip(1))], optional: [greedy])
+  var kernel = start_staged([chain()], faults: [(10, :flip(0)), (13, :flip(1))], optional: [greedy])
   kernel.run_until(30)
   expect kernel.report.displaced_ticks == 3 and kernel.report.optional_ticks == 17
 }
 
 // No vote could tell this from a good stage.
 test "two faults that do the very same damage to a stage hand a wrong output on" {
-  var kernel = start([chain()], faults: [(0, :flip(0)), (2, :flip(0))])
+  var kernel = start_staged([chain()], faults: [(0, :flip(0)), (2, :flip(0))])
   kernel.run_until(30)
   expect Board.outputs() == [(22, [37])] and kernel.report.faults_too_close == 1
 }
@@ -155,7 +145,7 @@ fn one_tick_if_odd(input: [u8]) -> Span {
 test "a stage's run time depends on its own input, and not on the job's" {
   var task = chain()
   task.stages[1].run_time = one_tick_if_odd
-  var kernel = start([task])
+  var kernel = start_staged([task])
   kernel.run_until(30)
   expect Board.outputs() == [(22, [39])] and kernel.report.critical_ticks == 8
 }
@@ -170,7 +160,7 @@ fn add_up(input: [u8], edit output: [u8]) {
 test "each stage has buffers of just its own sizes, in every job" {
   sizes: List<Size> = [each(0, 1, 300), each(0, 1, 300), each(0, 1, 300)]
   stages = sizes.map(output_size => Stage { cost: 1, output_size, compute: add_up })
-  var kernel = start([StagedTask { ..chain(), stages }])
+  var kernel = start_staged([StagedTask { ..chain(), stages }])
   kernel.run_until(60)
 
   var right: List<u8> = [20]
@@ -184,13 +174,13 @@ test "each stage has buffers of just its own sizes, in every job" {
 test "stages run to the end of time" {
   most = 1 << 60
   var kernel =
-    start([chain(most, most), StagedTask { ..chain(most, most), offset: most - 1 }], most)
+    start_staged([chain(most, most), StagedTask { ..chain(most, most), offset: most - 1 }], most)
   kernel.run_until(most)
   expect Board.outputs() == [(most / 3 * 2 + 2, [39])] and kernel.report.released == 2
 }
 
 test "a paused task skips whole jobs" {
-  var kernel = start([chain()], 50)
+  var kernel = start_staged([chain()], 50)
   kernel.run_until(25)
   kernel.pause(0)
   kernel.run_until(45)
@@ -201,7 +191,7 @@ test "a paused task skips whole jobs" {
 }
 
 test "a job that was released before a pause goes through all of its stages" {
-  var kernel = start([chain()])
+  var kernel = start_staged([chain()])
   kernel.run_until(each(1..22))
   kernel.pause(0)
   kernel.run_until(90)
@@ -214,7 +204,7 @@ test "stages that never begin take no real time, whatever keeps them from it" {
   period = 1_000_000
   var stages = List.filled(100_000, chain().stages[0])
   stages[each(0, 1)].run_time = four_ticks
-  var kernel = start([StagedTask { ..chain(period, period), stages }])
+  var kernel = start_staged([StagedTask { ..chain(period, period), stages }])
   kernel.run_until(each(0, 1, 100_000) * period)
   jobs = kernel.report.released
   kernel.pause(0)
