@@ -7,24 +7,20 @@ import ./rig { Event, choose_run_time, input_of, stage_output }
 // A stage, whose input chooses one of the `run_times`.
 pub data Step { cost: Span, run_times: List<Span>, output_size: Size = 2 }
 
-// An ordinary task, which is the first stage of any that follow it.
+// A critical task. An ordinary one has just one step.
 pub data Work {
-  timing: Timing,
-  run_times: List<Span>,
+  period: Span,
+  deadline: Span,
+  offset: Ticks = 0,
   input_size: Size = 2,
-  output_size: Size = 2,
-  later_steps: List<Step> = [],
+  steps: List<Step>,
 }
 
-pub fn Work.steps(self) -> List<Step> {
-  [Step { cost: @timing.cost, run_times: @run_times, output_size: @output_size }] + @later_steps
-}
-
-pub fn Work.slot(self) -> Int { @timing.deadline / (1 + @later_steps.size) }
+pub fn Work.slot(self) -> Int { @deadline / @steps.size }
 
 pub fn Work.output(self, job: Job) -> List<u8> {
   var bytes = input_of(job, @input_size)
-  for position, step in @steps() { bytes = stage_output(position, bytes, step.output_size) }
+  for position, step in @steps { bytes = stage_output(position, bytes, step.output_size) }
   bytes
 }
 
@@ -89,14 +85,15 @@ pub fn predict(scenario: Scenario) -> Outcome {
         critical[task] = none
       }
 
-      if released_at(task, work.timing, now) is some(job) and not scenario.is_paused(task, now) {
+      if released_at(task, work.period, work.offset, now) is some(job)
+          and not scenario.is_paused(task, now) {
         critical[task] = OpenJob { job, began: now, input: input_of(job, work.input_size) }
         outcome.reads.push((job, work.input_size))
         outcome.report.released += 1
       }
 
       if critical[task] is some(open) and now == open.began {
-        step = work.steps()[open.stage]
+        step = work.steps[open.stage]
         run_time = choose_run_time(open.input, step.run_times)
         if run_time > step.cost { over_cost.add((task, open.job.number)) }
         book_ticks(edit busy_without_faults, now, 2 * min(run_time, step.cost))
@@ -110,7 +107,9 @@ pub fn predict(scenario: Scenario) -> Outcome {
         optional[task] = none
       }
 
-      if released_at(task, timing, now) is some(job) { optional[task] = OpenJob { job } }
+      if released_at(task, timing.period, timing.offset, now) is some(job) {
+        optional[task] = OpenJob { job }
+      }
     }
 
     waiting = optional.find_where(open => open is not none)
@@ -156,14 +155,14 @@ fn book_ticks(edit busy: Set<Int>, from: Int, count: Int) {
   }
 }
 
-fn released_at(task: Size, timing: Timing, now: Ticks) -> Job? {
-  if now < timing.offset or (now - timing.offset) % timing.period != 0 { return none }
-  Job { task, number: (now - timing.offset) / timing.period + 1, released: now }
+fn released_at(task: Size, period: Span, offset: Ticks, now: Ticks) -> Job? {
+  if now < offset or (now - offset) % period != 0 { return none }
+  Job { task, number: (now - offset) / period + 1, released: now }
 }
 
 // Runs a critical job for one tick, and returns whether that ended it.
 fn tick(edit open: OpenJob, work: Work, faults: [Fault], now: Int, edit outcome: Outcome) -> Bool {
-  step = work.steps()[open.stage]
+  step = work.steps[open.stage]
   outcome.report.critical_ticks += 1
   if open.results.size == 2 { outcome.report.third_run_ticks += 1 }
   for fault in faults.filter(fault => fault.at == now) {
@@ -181,7 +180,7 @@ fn tick(edit open: OpenJob, work: Work, faults: [Fault], now: Int, edit outcome:
   for bit in open.flipped { output[bit / 8] ^= u8(1) << (bit % 8) }
   if has_finished and open.results.has(output) {
     if open.results.size == 2 { outcome.report.corrections += 1 }
-    if open.stage < work.later_steps.size {
+    if open.stage + 1 < work.steps.size {
       open = OpenJob {
         job: open.job,
         stage: open.stage + 1,
@@ -223,7 +222,7 @@ pub fn admit(critical: [Work], fault_spacing: Span) -> List<Int> fails Refusal {
       fail :may_meet_two_faults(task)
     }
 
-    response_times[task] = window + work.later_steps.size * work.slot()
+    response_times[task] = window + (work.steps.size - 1) * work.slot()
   }
 
   response_times
@@ -232,8 +231,8 @@ pub fn admit(critical: [Work], fault_spacing: Span) -> List<Int> fails Refusal {
 fn has_room(level: [Work], window: Int) -> Bool {
   var needed = 0, reserve = 0
   for work in level {
-    cost = work.steps().map(step => Int(step.cost)).max() else panic("it has a stage")
-    gap = if work.later_steps.is_empty() { Int(work.timing.period) } else { work.slot() }
+    cost = work.steps.map(step => Int(step.cost)).max() else panic("it has a stage")
+    gap = if work.steps.size == 1 { Int(work.period) } else { work.slot() }
     for _ in 0..window by gap { needed += 2 * cost }
     reserve = max(reserve, cost)
   }

@@ -19,7 +19,7 @@ fn expect_every_job_right_and_on_time(scenario: Scenario) {
   }
 
   for task, work in scenario.critical {
-    Timing { period, deadline, offset, .. } = work.timing
+    Work { period, deadline, offset, .. } = work
     expect plan.response_times[task] <= deadline
     expect offset + published[task] * period + deadline > scenario.end
   }
@@ -33,7 +33,13 @@ test "admitted jobs publish the right output on time, while all is as declared" 
   }
 }
 
-fn full_cost(timing: Timing) -> Work { Work { timing, run_times: [timing.cost] } }
+fn full_step(cost: Span) -> Step { Step { cost, run_times: [cost] } }
+
+// An ordinary task whose runs take all of their cost.
+fn full_cost(timing: Timing) -> Work {
+  Timing { period, deadline, cost, offset } = timing
+  Work { period, deadline, offset, steps: [full_step(cost)] }
+}
 
 test "every small pair of tasks survives the closest faults that it's admitted for" {
   urgent = Timing { period: each(3..=8), deadline: 3, cost: 1, offset: each(0..3) }
@@ -57,12 +63,8 @@ test "every small pair of tasks survives the closest faults that it's admitted f
 test "every small staged task survives the closest faults that it's admitted for" {
   other = Timing { period: each(5, 7, 40), deadline: 5, cost: 1, offset: each(0..3) }
   deadline = each(24..=29)
-  second = each(1, 2)
-  staged = Work {
-    ..full_cost(Timing { period: deadline + each(0, 4), deadline, cost: 1 }),
-    later_steps: [Step { cost: second, run_times: [second] }],
-  }
-
+  steps = [full_step(1), full_step(each(1, 2))]
+  staged = Work { period: deadline + each(0, 4), deadline, steps }
   tasks = [full_cost(other), staged]
   fault_spacing = staged_plan_of(tasks, 1000).response_times[1] - staged.slot()
   expect staged_plan_of(tasks, fault_spacing - 1) fails :may_meet_two_faults(1)
@@ -107,7 +109,7 @@ test "admission is exact: one fault reaches each response time, or the refused d
 
   slowest = slowest_responses(critical)
   plan = plan_of(critical, 1000) catch :may_miss_deadline(task) {
-    expect slowest[task] > critical[task].timing.deadline
+    expect slowest[task] > critical[task].deadline
     return
   }
 
@@ -153,11 +155,11 @@ test "in any storm, each job ends exactly once, by its deadline" (seed: u64) {
     (:published(job, now, _) | :withheld(job, now, _)) = event else continue
     ended[job.task] += 1
     expect job.number == ended[job.task]
-    expect now <= job.released + scenario.critical[job.task].timing.deadline
+    expect now <= job.released + scenario.critical[job.task].deadline
   }
 
   for task, work in scenario.critical {
-    Timing { period, deadline, offset, .. } = work.timing
+    Work { period, deadline, offset, .. } = work
     expect offset + ended[task] * period + deadline >= scenario.end
   }
 
@@ -250,5 +252,5 @@ test "in any storm, pauses take away just the jobs that were due during them" (s
     _ = open.remove(open.find(job) else panic("{job} isn't open"))
   }
 
-  expect open.all(job => job.released + scenario.critical[job.task].timing.deadline >= scenario.end)
+  expect open.all(job => job.released + scenario.critical[job.task].deadline >= scenario.end)
 }

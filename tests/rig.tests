@@ -118,13 +118,10 @@ pub fn choose_run_time(input: [u8], run_times: [Span]) -> Span {
   run_times[input.sum(byte => Int(byte)) % run_times.size]
 }
 
-pub fn task_of(timing: Timing) -> CriticalTask {
-  CriticalTask { timing, input_size: 2, output_size: 2, compute: calculate(_, _, 0) }
-}
-
 // A task whose jobs are due at the next release.
 pub fn task(period: Span, cost: Span, offset: Ticks = 0) -> CriticalTask {
-  task_of(Timing { period, deadline: period, cost, offset })
+  timing = Timing { period, deadline: period, cost, offset }
+  CriticalTask { timing, input_size: 2, output_size: 2, compute: calculate(_, _, 0) }
 }
 
 // The same task, with runs that really take one of these times.

@@ -1,42 +1,43 @@
 // Draws scenarios from a seed, and runs them on the real kernel.
 import random { Rng }
 import rerun {
-  CriticalTask, Damage, Fault, Kernel, Plan, Report, Span, StagedPlan, StagedTask, Ticks, Timing,
+  CriticalTask, Damage, Fault, Kernel, Plan, Report, Span, Stage, StagedPlan, StagedTask, Ticks,
+  Timing,
 }
 import rerun/board { Board, Job }
 import ./model { Outcome, Scenario, Step, Switch, Work }
-import ./rig { Event, Recorder, stage_of, taking, task_of }
+import ./rig { Event, Recorder, stage_of }
 
-fn first_stage_of(work: Work) -> CriticalTask {
-  CriticalTask {
-    ..taking(task_of(work.timing), work.run_times),
-    input_size: work.input_size,
-    output_size: work.output_size,
-  }
+fn staged_task_of(work: Work) -> StagedTask {
+  Work { period, deadline, offset, input_size, steps } = work
+  stages = List.filled_by(steps.size, position => {
+    Step { cost, output_size, run_times } = steps[position]
+    stage_of(position, cost, output_size, run_times)
+  })
+
+  StagedTask { period, deadline, offset, input_size, stages }
+}
+
+fn ordinary_task_of(work: Work) -> CriticalTask {
+  require work.steps.size == 1
+
+  StagedTask { period, deadline, offset, input_size, stages } = staged_task_of(work)
+  Stage { cost, output_size, compute, run_time } = stages[0]
+  timing = Timing { period, deadline, cost, offset }
+  CriticalTask { timing, input_size, output_size, compute, run_time }
 }
 
 pub fn plan_of(critical: [Work], fault_spacing: Span) -> Plan {
-  require critical.all(work => work.later_steps.is_empty())
-
-  Plan.admit(critical.map(first_stage_of), fault_spacing)
+  Plan.admit(critical.map(ordinary_task_of), fault_spacing)
 }
 
 pub fn staged_plan_of(critical: [Work], fault_spacing: Span) -> StagedPlan {
-  tasks = critical.map(work => {
-    var task = StagedTask.of(first_stage_of(work))
-    for step in work.later_steps {
-      task.stages.push(stage_of(task.stages.size, step.cost, step.output_size, step.run_times))
-    }
-
-    task
-  })
-
-  StagedPlan.admit(tasks, fault_spacing)
+  StagedPlan.admit(critical.map(staged_task_of), fault_spacing)
 }
 
 // Tasks that are all ordinary go the way that a program without stages would send them.
 fn kernel_for(scenario: Scenario) -> Kernel {
-  if scenario.critical.all(work => work.later_steps.is_empty()) {
+  if scenario.critical.all(work => work.steps.size == 1) {
     Kernel.new(plan_of(scenario.critical, scenario.fault_spacing), scenario.optional)
   } else {
     Kernel.staged(staged_plan_of(scenario.critical, scenario.fault_spacing), scenario.optional)
@@ -79,25 +80,22 @@ pub fn draw_damage(edit rng: Rng) -> Damage {
   if rng.chance(0.3) { :hang } else { :flip(rng.below(4) * 7) }
 }
 
-fn draw_run_times(edit rng: Rng, cost: Span) -> List<Span> {
-  List.filled_by(rng.between(1, 3), _ => if rng.chance(0.7) { cost } else { rng.between(1, cost) })
+fn draw_step(edit rng: Rng, cost: Span) -> Step {
+  run_times = List.filled_by(rng.between(1, 3), _ => {
+    if rng.chance(0.7) { cost } else { Span(rng.between(1, cost)) }
+  })
+
+  Step { cost, run_times, output_size: draw_size(edit rng) }
 }
 
 pub fn draw_work(edit rng: Rng, most_stages: Size) -> Work {
-  timing = draw_timing(edit rng)
-  run_times = draw_run_times(edit rng, timing.cost)
-  input_size = draw_size(edit rng)
-  var work = Work { timing, run_times, input_size, output_size: draw_size(edit rng) }
+  Timing { period, deadline, cost, offset } = draw_timing(edit rng)
+  first = draw_step(edit rng, cost)
+  var work = Work { period, deadline, offset, input_size: draw_size(edit rng), steps: [first] }
   for _ in 1..most_stages {
     if rng.chance(0.5) { continue }
-    cost = rng.between(1, timing.cost + 1)
-    step = Step {
-      cost,
-      run_times: draw_run_times(edit rng, cost),
-      output_size: draw_size(edit rng),
-    }
-
-    work.later_steps.push(step)
+    later_cost = rng.between(1, cost + 1)
+    work.steps.push(draw_step(edit rng, later_cost))
   }
 
   work
@@ -124,9 +122,9 @@ pub fn as_declared(edit rng: Rng, most_stages: Size) -> Scenario {
   scenario
 }
 
-fn overrun_some(edit rng: Rng, edit run_times: [Span], cost: Span) {
-  for edit run_time in run_times {
-    if rng.chance(0.1) { run_time = cost + rng.between(1, 3) }
+fn overrun_some(edit rng: Rng, edit step: Step) {
+  for edit run_time in step.run_times {
+    if rng.chance(0.1) { run_time = step.cost + rng.between(1, 3) }
   }
 }
 
@@ -134,8 +132,7 @@ fn overrun_some(edit rng: Rng, edit run_times: [Span], cost: Span) {
 pub fn stormy(edit rng: Rng, most_stages: Size) -> Scenario {
   var scenario = as_declared(edit rng, most_stages)
   for edit work in scenario.critical {
-    overrun_some(edit rng, edit work.run_times, work.timing.cost)
-    for edit step in work.later_steps { overrun_some(edit rng, edit step.run_times, step.cost) }
+    for edit step in work.steps { overrun_some(edit rng, edit step) }
   }
 
   for _ in 0..rng.below(120) {
@@ -210,13 +207,13 @@ fn stretch_timing(timing: Timing, factor: Span) -> Timing {
 }
 
 fn stretch_work(work: Work, factor: Span) -> Work {
-  // Only whole slots are stretched, since the ticks that were left over would lengthen each slot.
-  timing = Timing { ..work.timing, deadline: work.slot() * work.steps().size }
   Work {
     ..work,
-    timing: stretch_timing(timing, factor),
-    run_times: work.run_times.map(time => Span(time * factor)),
-    later_steps: work.later_steps.map(step => Step {
+    period: work.period * factor,
+    // Only whole slots are stretched, since the ticks that were left over would lengthen each slot.
+    deadline: work.slot() * work.steps.size * factor,
+    offset: work.offset * factor,
+    steps: work.steps.map(step => Step {
       ..step,
       cost: step.cost * factor,
       run_times: step.run_times.map(time => Span(time * factor)),
@@ -279,9 +276,9 @@ test "the storms reach every kind of ending in a task of several stages" {
     scenario = stormy(edit rng, 4)
     for event in observe(scenario).events {
       match event {
-        :published(job, _, _) if scenario.critical[job.task].steps().size > 1 =>
+        :published(job, _, _) if scenario.critical[job.task].steps.size > 1 =>
           endings.add("published")
-        :withheld(job, _, reason) if scenario.critical[job.task].steps().size > 1 =>
+        :withheld(job, _, reason) if scenario.critical[job.task].steps.size > 1 =>
           endings.add(reason.name)
         else => {}
       }
