@@ -80,6 +80,8 @@ pub fn Recorder.optional_ends(self) -> List<(Int, OptionalEnd)> {
 pub fn add_one(input: [u8], edit output: [u8]) { output[0] = input[0] +% 1 }
 pub fn double(input: [u8], edit output: [u8]) { output[0] = input[0] *% 2 }
 
+pub fn four_ticks(_input: [u8]) -> Span { 4 }
+
 pub const first_job = Job { task: 0, number: 1, released: 0 }
 
 // Jobs get different inputs, so that one can't pass with another's output.

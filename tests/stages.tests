@@ -1,6 +1,6 @@
 import rerun { Damage, Span, Stage, StagedTask, Ticks, Timing }
 import rerun/board { Board }
-import ./rig { Recorder, add_one, double, start_staged }
+import ./rig { Recorder, add_one, double, four_ticks, start_staged }
 
 with Board = Recorder { inputs: [20] }
 
@@ -55,8 +55,6 @@ test "a stage with no match withholds its job at once, and the next job starts a
   expect Board.outputs() == [(52, [39])] and Board.publish.calls[0].args.job.number == 2
   expect kernel.report.corrections == 0 and kernel.report.critical_ticks == 25
 }
-
-fn four_ticks(_input: [u8]) -> Span { 4 }
 
 test "a stage that's over its cost is stopped at it, and counts once it has begun" {
   var task = chain()
