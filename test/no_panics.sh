@@ -1,29 +1,50 @@
 #!/bin/sh
 # A program that forbids unplanned panics has to release with plain calls of the kernel.
+# README.md's last example is one too, with an ordinary task.
 set -eu
 . test/importer/release.sh
 
-expect_release flight 'task 0, job 1: 42 at 9
-task 0, job 4: 42 at 36' <<END
-import drone/rerun { CriticalTask, Fault, Kernel, Plan, Ticks, Timing }
+# The pause skips job 2. Jobs 1 and 3 hand their last stage an input that puts it over its cost.
+expect_release over_cost 'task 0, job 1: no_match at 46
+task 0, job 3: no_match at 166
+2 released, 2 over cost, 1 corrected
+34 critical ticks, 2 in third runs' <<END
+import drone/rerun { Fault, Kernel, Span, Stage, StagedPlan, StagedTask, Ticks }
 import drone/rerun/board { Board, Job, OptionalEnd, Withheld }
 
 must only panic explicitly
 
 $(drone)
 
+fn add_twenty(input: [u8], edit output: [u8]) {
+  if input.size != 1 or output.size != 1 { panic("the buffers have their declared sizes") }
+  output[0] = input[0] +% 20
+}
+
+fn ticks_for(input: [u8]) -> Span {
+  if input.size != 1 { panic("the input has its declared size") }
+  if input[0] > 30 { 99 } else { 2 }
+}
+
 fn main() {
-  timing = Timing { period: 10, deadline: 10, cost: 3 }
-  steering = CriticalTask { timing, input_size: 1, output_size: 2, compute: double }
-  var kernel = Kernel.new(Plan.admit([steering], fault_spacing: 50))
+  outer = Stage { cost: 3, output_size: 1, compute: add_one, run_time: ticks_for }
+  middle = Stage { cost: 3, output_size: 1, compute: add_twenty }
+  task = StagedTask { period: 60, deadline: 60, input_size: 1, stages: [outer, middle, outer] }
+  var kernel = Kernel.staged(StagedPlan.admit([task], fault_spacing: 10))
   kernel.inject(Fault { at: 1, damage: :flip(5) })
   with Board = Drone {} {
     kernel.run_until(8)
     kernel.pause(0)
-    kernel.run_until(25)
+    kernel.run_until(65)
     kernel.resume(0)
-    kernel.run_until(40)
+    kernel.run_until(180)
   }
+
+  report = kernel.report
+  Console.print(
+    "{report.released} released, {report.over_cost} over cost, {report.corrections} corrected"
+  )
+  Console.print("{report.critical_ticks} critical ticks, {report.third_run_ticks} in third runs")
 }
 END
 
