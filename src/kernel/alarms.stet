@@ -1,0 +1,99 @@
+// What happens to a task when its timer rings.
+
+part of rerun
+
+fn cycle_of(task: StagedTask) -> Cycle {
+  proved require task.slot() > 0
+
+  Cycle { period: task.period, slot: Span(task.slot()), next_release: task.offset }
+}
+
+// At its task's alarm, a stage that's undecided has reached the end of its slot, and one that's
+// waiting has reached the start.
+fn Kernel.wake_critical(edit self, rank: Size) {
+  proved require rank < @critical.size, @timers.is_next(rank), @timers.alarm_at(rank) <= @now
+  claim if old @report.faults_too_close == 0 { Board.withhold never called }
+  claim before Board.withhold(job, at, _) {
+    (old @plan).is_by_deadline(job, at) and (old @plan).is_slot_end(job, at)
+  }
+
+  claim @timers.lag(@now) < (old @timers).lag(@now)
+
+  // Only a stage that begins costs an alarm. Otherwise the task sleeps until its next release.
+  claim @critical[rank].ballot.is_voting or @timers.alarm_at(rank) == @critical[rank].next_release()
+
+  spec was = self
+  is_release = @timers.is_release(rank)
+  edit task = @critical[rank]
+  if task.ballot.is_voting {
+    proof stages.each_stage_has_a_slot_end(task.task, task.ballot.stage)
+    task.expire(@now)
+    @ready_critical.remove(rank)
+    @report.withheld_late += 1
+  }
+
+  if is_release and @is_paused[task.ballot.job.task] {
+    task.skip(@now)
+    @schedule = proof_only(@schedule.with_load(rank, task.load()))
+    proof if was.report.faults_too_close == 0 {
+      schedule.skip_is_on_time(was.schedule, rank, @now, was.next_fault(), task.load())
+    }
+  } else if is_release {
+    task.release(@now)
+    @report.released += 1
+  }
+
+  @timers.rearm(rank, starts_slot: task.ballot.is_open)
+  if task.ballot.is_open {
+    task.begin_stage()
+    @ready_critical.add(rank)
+    @fault_free_backlog = @fault_free_backlog.checked_add(task.fault_free_ticks())
+      else panic("admission keeps the backlog within the longest response time")
+
+    // Such a stage is never agreed, so no job is counted twice.
+    if task.is_over_cost() { @report.over_cost += 1 }
+    @schedule = proof_only(@schedule.after_release(rank, task.load()))
+    proof if was.report.faults_too_close == 0 {
+      prove was.schedule.loads.map(load => load.timing)
+        == timings_of(@plan.counted.tasks, @plan.ranking)
+      schedule.release_is_on_time(was.schedule, rank, @now, was.next_fault(), task.load())
+      schedule.open_jobs_have_time(@schedule, @now, was.next_fault())
+    }
+  }
+
+  // Each open job has just been read, or keeps the input that it had. Importers prove this again,
+  // and without these steps their search may give up.
+  prove if is_release and @critical[rank].ballot.is_open {
+    was.is_input(@critical[rank].ballot.job, @critical[rank].job_input)
+  }
+
+  prove every other, each in @critical {
+    if each.ballot.is_open and not (other == rank and is_release) {
+      before = was.critical[other]
+      before.ballot.is_open
+        and before.ballot.job == each.ballot.job
+        and before.job_input == each.job_input
+        and was.is_input(before.ballot.job, before.job_input)
+    }
+  }
+}
+
+fn Kernel.wake_optional(edit self, index: Size) {
+  proved require index >= @critical.size, @timers.is_next(index), @timers.alarm_at(index) <= @now
+  claim @timers.lag(@now) < (old @timers).lag(@now)
+
+  is_release = @timers.is_release(index)
+  @timers.rearm(index, starts_slot: is_release)
+  rank = index - @critical.size
+  edit task = @optional[rank]
+  if task.is_open() {
+    task.expire(@now)
+    @ready_optional.remove(rank)
+    @report.optional_dropped += 1
+  }
+
+  if is_release {
+    task.release(@now)
+    @ready_optional.add(rank)
+  }
+}
