@@ -60,7 +60,7 @@ pub fn Kernel.staged(plan: StagedPlan, optional: [Timing] = []) -> Kernel {
   critical = plan.ranking.map(position => Critical.new(plan, position))
   spec start = Schedule {
     loads: critical.map(task => task.load()),
-    response_times: plan.ranking.map(position => plan.counted.response_times[position]),
+    window_lengths: plan.ranking.map(position => plan.counted.response_times[position]),
     window_ends: plan.ranking.map(_ => 0),
   }
 

@@ -356,10 +356,10 @@ pub spec fn Critical.ticks_owed(self) -> Int {
 
 pub spec fn Critical.load(self) -> Load {
   Load {
-    timing: @counted,
-    released: @slot_start(),
-    next_release: @next_start(),
-    left: @ticks_owed(),
+    counted: @counted,
+    slot_start: @slot_start(),
+    next_start: @next_start(),
+    ticks_owed: @ticks_owed(),
   }
 }
 

@@ -52,12 +52,12 @@ fn Kernel.wake_critical(edit self, rank: Size) {
 
     // Such a stage is never agreed, so no job is counted twice.
     if task.is_over_cost() { @report.over_cost += 1 }
-    @schedule = proof_only(@schedule.after_release(rank, task.load()))
+    @schedule = proof_only(@schedule.after_stage_begins(rank, task.load()))
     proof if was.report.faults_too_close == 0 {
-      prove was.schedule.loads.map(load => load.timing)
+      prove was.schedule.loads.map(load => load.counted)
         == timings_of(@plan.counted.tasks, @plan.ranking)
-      schedule.release_is_on_time(was.schedule, rank, @now, was.next_fault(), task.load())
-      schedule.open_jobs_have_time(@schedule, @now, was.next_fault())
+      schedule.stage_start_is_on_time(was.schedule, rank, @now, was.next_fault(), task.load())
+      schedule.undecided_stages_have_time(@schedule, @now, was.next_fault())
     }
   }
 

@@ -81,7 +81,7 @@ fn Kernel.strike(edit self) {
         @fault_spacing,
         @critical[rank].load(),
       )
-      schedule.open_jobs_have_time(@schedule, @now, @now + @fault_spacing)
+      schedule.undecided_stages_have_time(@schedule, @now, @now + @fault_spacing)
     }
   }
 }
@@ -108,7 +108,7 @@ fn Kernel.run_critical(edit self, rank: Size, limit: Span) {
   @schedule = proof_only(@schedule.with_load(rank, task.load()))
   proof if was.report.faults_too_close == 0 {
     schedule.run_is_on_time(was.schedule, rank, was.now, was.next_fault(), ticks, task.load())
-    schedule.open_jobs_have_time(@schedule, @now, was.next_fault())
+    schedule.undecided_stages_have_time(@schedule, @now, was.next_fault())
   }
 
   match verdict else return {

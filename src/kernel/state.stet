@@ -35,9 +35,9 @@ pub unique type Kernel {
       and @critical[rank].counted == @plan.counted.tasks[position].timing
   }
 
-  claim @schedule.response_times.size == @critical.size
+  claim @schedule.window_lengths.size == @critical.size
   claim every rank, position in @plan.ranking {
-    @schedule.response_times[rank] == @plan.counted.response_times[position]
+    @schedule.window_lengths[rank] == @plan.counted.response_times[position]
   }
 
   // A caller's guards can only use claims that are short and quick to prove. So these, and the like
@@ -83,7 +83,7 @@ pub unique type Kernel {
     every rank, task in @critical {
       (if task.ballot.is_open { task.hits.most <= 1 })
         and if task.ballot.is_voting {
-          @now + task.ticks_owed() <= task.slot_start() + @schedule.response_times[rank]
+          @now + task.ticks_owed() <= task.slot_start() + @schedule.window_lengths[rank]
             and (task.hits.on_stage == 0 or @last_fault is some(last) and last >= task.slot_start())
         }
     }
