@@ -1,6 +1,6 @@
 // Holds the outputs of a stage's runs until two of them agree. Nothing else publishes, withholds or
 // moves a job on to its next stage.
-import ../board { Board, Job }
+import ../board { Board, Job, Withheld }
 import ./buffers { overwrite }
 import ./time { Ticks }
 
@@ -120,29 +120,20 @@ pub fn Ballot.cast(edit self, now: Ticks, output: [u8]) -> Verdict {
     }
   }
 
+  is_match = @held_count >= 1 and output == @first or @held_count >= 2 and output == @second
+  verdict: Verdict = if is_match {
+    @agree(now, output)
+  } else if @runs == 2 {
+    @withhold(now, :no_match)
+    :withheld
+  } else {
+    if @held_count == 0 { overwrite(edit @first, output) } else { overwrite(edit @second, output) }
+    @held_count += 1
+    :run_again
+  }
+
   @runs += 1
-  if @held_count >= 1 and output == @first or @held_count >= 2 and output == @second {
-    @is_voting = false
-    if @stage + 1 < @stage_count {
-      @stage += 1
-      return :agreed
-    }
-
-    @is_open = false
-    Board.publish(@job, now, output)
-    return :published
-  }
-
-  if @runs == 3 {
-    @is_voting = false
-    @is_open = false
-    Board.withhold(@job, now, :no_match)
-    return :withheld
-  }
-
-  if @held_count == 0 { overwrite(edit @first, output) } else { overwrite(edit @second, output) }
-  @held_count += 1
-  :run_again
+  verdict
 }
 
 // Counts a run that was stopped before it finished. After two of those, no pair is left to match.
@@ -159,15 +150,10 @@ pub fn Ballot.abstain(edit self, now: Ticks) -> Verdict {
 
   claim every bytes: [u8] { @holds(bytes) == (old self).holds(bytes) }
 
+  stopped_before = @runs - @held_count
+  if @runs == 2 or stopped_before == 1 { @withhold(now, :no_match) }
   @runs += 1
-  if @runs == 3 or @runs - @held_count == 2 {
-    @is_voting = false
-    @is_open = false
-    Board.withhold(@job, now, :no_match)
-    return :withheld
-  }
-
-  :run_again
+  if @is_voting { :run_again } else { :withheld }
 }
 
 // Gives up on a job whose stage is undecided as its slot ends.
@@ -179,9 +165,27 @@ pub fn Ballot.expire(edit self, now: Ticks) {
     endings(job) == if job == @job { 1 } else { 0 }
   }
 
+  @withhold(now, :late)
+}
+
+// Moves the job on to its next stage, or publishes it after its last.
+inline fn Ballot.agree(edit self, now: Ticks, output: [u8]) -> Verdict {
+  @is_voting = false
+  if @stage + 1 < @stage_count {
+    @stage += 1
+    return :agreed
+  }
+
+  @is_open = false
+  Board.publish(@job, now, output)
+  :published
+}
+
+// Ends the job with no output.
+inline fn Ballot.withhold(edit self, now: Ticks, reason: Withheld) {
   @is_voting = false
   @is_open = false
-  Board.withhold(@job, now, :late)
+  Board.withhold(@job, now, reason)
 }
 
 // How many times the board has been told that this job was published or withheld.
