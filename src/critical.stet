@@ -3,26 +3,19 @@ import ./ballot { Ballot, Verdict, endings }
 import ../board { Board, Job }
 import ./buffers { fill_with_zeros, overwrite }
 import ./faults { Damage }
+import ./run { Run }
 import ./schedule { Load }
 import ./staged_admission { StagedPlan, is_counted_as }
 import ./stages { Stage, StagedTask }
 import ./task { Timing }
-import ./time { Span, Ticks }
+import ./time { Ticks }
 
 pub type Critical {
   pub readonly task: StagedTask,
   pub readonly ballot: Ballot,
   // The stage's saved input. Only a release and the agreement of the stage before write it.
   pub readonly input: List<u8>,
-  // What the run that's under way will hand to the ballot.
-  output: List<u8>,
-  // The stage's declared cost, kept here because it's read at every event.
-  pub readonly cost: Span = 1,
-  // How long one run of this stage takes if nothing stops it.
-  run_time: Span = 1,
-  // How long the run that's under way has had.
-  used: Ticks = 0,
-  is_hung: Bool = false,
+  pub readonly run: Run,
   // What the board gave for the job.
   pub readonly job_input: ProofOnly<List<u8>> = proof_only([]),
   pub readonly hits: ProofOnly<Hits> = proof_only(Hits {}),
@@ -80,7 +73,7 @@ pub type Critical {
 
   // Whatever faults there are, a stage has its own cost and buffers of the declared sizes.
   claim if @ballot.is_voting {
-    @cost == @stage().cost and @output.size == @stage().output_size
+    @run.cost == @stage().cost and @run.output.size == @stage().output_size
   }
   claim if @ballot.is_open and @ballot.stage > 0 {
     @input.size == @task.stages[@ballot.stage - 1].output_size
@@ -88,20 +81,22 @@ pub type Critical {
 
   // The stage's saved input decides how long its runs take.
   claim if @ballot.is_voting {
-    @run_time == @stage().ticks_for(@input) and @ticks_left() > 0
+    @run.run_time == @stage().ticks_for(@input) and @run.ticks_left() > 0
   }
 
   // A run that no fault has hit is a fresh one, whatever became of the runs before it. One that's
   // over its cost has no output to speak of, since it's stopped before anything reads that.
   claim if @ballot.is_voting and @hits.on_run == 0 {
-    not @is_hung and (@is_over_cost() or @output == @right_output())
+    not @run.is_hung and (@run.is_over_cost() or @run.output == @right_output())
   }
 
   // No run of a stage that's over its cost has a vote, so its job is withheld after two.
-  claim if @ballot.is_voting and @is_over_cost() { @ballot.held_count == 0 and @ballot.runs <= 1 }
+  claim if @ballot.is_voting and @run.is_over_cost() {
+    @ballot.held_count == 0 and @ballot.runs <= 1
+  }
 
   // Until a run that was hit has ended, the ballot has only the right output, from a first run.
-  claim if @ballot.is_voting and not @is_over_cost() and @hits.on_stage == @hits.on_run {
+  claim if @ballot.is_voting and not @run.is_over_cost() and @hits.on_stage == @hits.on_run {
     @ballot.held_count == @ballot.runs <= 1
       and if @ballot.runs == 1 { @ballot.holds(@right_output()) }
   }
@@ -112,7 +107,7 @@ pub type Critical {
   }
 
   // The time that the schedule sets aside for a stage covers the run that's under way.
-  claim if @ballot.is_voting { @ticks_owed() >= @ticks_left() }
+  claim if @ballot.is_voting { @ticks_owed() >= @run.ticks_left() }
 
 // How many faults have hit the run that's under way and its stage, and the most that have hit any
 // one stage of the job.
@@ -125,8 +120,8 @@ pub fn Critical.new(plan: StagedPlan, position: Size) -> Critical {
   task = plan.tasks[position]
   ballot = Ballot.new(position, task.stages.size, task.largest_output())
   input = List.filled(task.largest_input(), u8(0))
-  output = List.filled(task.largest_output(), u8(0))
-  Critical { task, ballot, input, output, counted: proof_only(plan.counted.tasks[position].timing) }
+  run = Run.new(task.largest_output())
+  Critical { task, ballot, input, run, counted: proof_only(plan.counted.tasks[position].timing) }
 }
 
 // Saves the next job's input, for its first stage.
@@ -164,33 +159,17 @@ pub fn Critical.skip(edit self, now: Ticks) {
 pub fn Critical.begin_stage(edit self) {
   proved require @ballot.is_open, not @ballot.is_voting
   claim @ballot.is_voting, @ballot.job == old @ballot.job
-  claim @hits == Hits { most: old @hits.most }, @ticks_owed() == 2 * @cost
+  claim @hits == Hits { most: old @hits.most }, @ticks_owed() == 2 * @run.cost
 
   @ballot.begin_stage()
   @hits = proof_only(Hits { most: @hits.most })
   stage = @task.stages[@ballot.stage]
-  @cost = stage.cost
-  @run_time = if stage.run_time is some(measure) { measure(@input) } else { stage.cost }
-  if @run_time > @cost {
-    fill_with_zeros(edit @output, stage.output_size)
-  } else {
-    compute_afresh(stage, @input, edit @output)
-  }
-
-  @used = 0
-  @is_hung = false
+  @run.measure(stage, @input)
+  @run.start(stage, @input)
 }
-
-// Whether this stage needs longer than it declared.
-pub fn Critical.is_over_cost(self) -> Bool { @run_time > @cost }
 
 // How long this stage would hold the processor if no fault hit it.
-pub fn Critical.fault_free_ticks(self) -> Int { 2 * min(@run_time, @cost) }
-
-// Returns how long the run has until it finishes, or until it's stopped at its declared cost.
-pub fn Critical.ticks_left(self) -> Int {
-  (if @will_finish() { @run_time } else { @cost }) - @used
-}
+pub fn Critical.fault_free_ticks(self) -> Int { 2 * @run.fault_free_ticks() }
 
 pub fn Critical.is_in_third_run(self) -> Bool { @ballot.runs == 2 }
 
@@ -199,7 +178,7 @@ pub fn Critical.is_in_third_run(self) -> Bool { @ballot.runs == 2 }
 pub fn Critical.suffer(edit self, damage: Damage) {
   claim @hits.on_stage == old @hits.on_stage + 1, @hits.most == max(old @hits.most, @hits.on_stage)
   claim if @ballot.is_voting and old @hits.on_stage == 0 {
-    @ticks_owed() == (old self).ticks_owed() + @cost
+    @ticks_owed() == (old self).ticks_owed() + @run.cost
   }
 
   @hits = proof_only(
@@ -210,15 +189,12 @@ pub fn Critical.suffer(edit self, damage: Damage) {
     }
   )
 
-  match damage {
-    :flip(bit) => if @output.size > 0 { @output[bit / 8 % @output.size] ^= u8(1) << (bit % 8) }
-    :hang => @is_hung = true
-  }
+  @run.suffer(damage)
 }
 
 // Gives the run some time. If that ends it, this returns what became of the stage.
 pub fn Critical.advance(edit self, ticks: Ticks, until: Ticks) -> Verdict? {
-  require @ballot.is_voting, ticks <= @ticks_left()
+  require @ballot.is_voting, ticks <= @run.ticks_left()
   claim @job_input == old @job_input, @ballot.job == old @ballot.job
   claim @hits.on_stage == old @hits.on_stage, @hits.most == old @hits.most
   claim @ballot.is_voting == (result is none or result == :run_again)
@@ -235,7 +211,7 @@ pub fn Critical.advance(edit self, ticks: Ticks, until: Ticks) -> Verdict? {
   // Nothing unchecked is handed on: the next stage gets what this run and an earlier one both gave.
   claim @ballot.stage == old @ballot.stage + Int(result == :agreed)
   claim if result == :agreed {
-    @input == old @output and (old @ballot).holds(@input)
+    @input == old @run.output and (old @ballot).holds(@input)
   } else {
     @input == old @input
   }
@@ -255,22 +231,22 @@ pub fn Critical.advance(edit self, ticks: Ticks, until: Ticks) -> Verdict? {
       and (old @hits.most > 1 or (old @task).is_over_cost(old @job_input))
   }
 
-  if ticks < @ticks_left() {
-    @used += ticks
+  if ticks < @run.ticks_left() {
+    @run.spend(ticks)
     return none
   }
 
-  verdict = if @will_finish() { @ballot.cast(until, @output) } else { @ballot.abstain(until) }
-  if verdict == :run_again {
-    if @run_time <= @cost {
-      compute_afresh(@task.stages[@ballot.stage], @input, edit @output)
-    }
+  verdict = if @run.will_finish() {
+    @ballot.cast(until, @run.output)
+  } else {
+    @ballot.abstain(until)
+  }
 
-    @used = 0
-    @is_hung = false
+  if verdict == :run_again {
+    @run.start(@task.stages[@ballot.stage], @input)
     @hits = proof_only(Hits { ..@hits, on_run: 0 })
   } else if verdict == :agreed {
-    overwrite(edit @input, @output)
+    overwrite(edit @input, @run.output)
   }
 
   verdict
@@ -282,18 +258,6 @@ pub fn Critical.expire(edit self, now: Ticks) {
   claim Board.withhold.calls.size == 1
 
   @ballot.expire(now)
-}
-
-fn Critical.will_finish(self) -> Bool { not @is_hung and not @is_over_cost() }
-
-// The whole calculation is done here, and the simulated time that it takes passes afterward.
-// Nothing can stop it partway, so it's only for a stage that's within its cost.
-fn compute_afresh(stage: Stage, input: [u8], edit output: List<u8>) {
-  proved require stage.ticks_for(input) <= stage.cost
-  claim output == stage.right_output(input), output.size == stage.output_size
-
-  fill_with_zeros(edit output, stage.output_size)
-  stage.compute(input, edit output)
 }
 
 pub spec fn Critical.next_release(self) -> Int {
@@ -351,7 +315,7 @@ pub spec fn readings(job: Job) -> Int { Board.read_input(job).calls.size }
 // The most time that the stage needs, if it's hit by at most one fault and that has come already.
 pub spec fn Critical.ticks_owed(self) -> Int {
   runs = if @hits.on_stage == 0 { 2 } else { 3 }
-  if @ballot.is_voting { (runs - @ballot.runs) * @cost - @used } else { 0 }
+  if @ballot.is_voting { (runs - @ballot.runs) * @run.cost - @run.used } else { 0 }
 }
 
 pub spec fn Critical.load(self) -> Load {

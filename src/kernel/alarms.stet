@@ -51,7 +51,7 @@ fn Kernel.wake_critical(edit self, rank: Size) {
       else panic("admission keeps the backlog within the longest response time")
 
     // Such a stage is never agreed, so no job is counted twice.
-    if task.is_over_cost() { @report.over_cost += 1 }
+    if task.run.is_over_cost() { @report.over_cost += 1 }
     @schedule = proof_only(@schedule.after_stage_begins(rank, task.load()))
     proof if was.report.faults_too_close == 0 {
       prove was.schedule.loads.map(load => load.counted)

@@ -92,7 +92,7 @@ fn Kernel.run_critical(edit self, rank: Size, limit: Span) {
   claim every other, task in old @critical { other == rank or identical(@critical[other], task) }
 
   spec was = self
-  ticks = Span(min(limit, @critical[rank].ticks_left()))
+  ticks = Span(min(limit, @critical[rank].run.ticks_left()))
   if ticks > @fault_free_backlog and @ready_optional.first() is not none {
     @report.displaced_ticks += ticks - @fault_free_backlog
   }
