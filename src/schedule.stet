@@ -145,8 +145,14 @@ pub proof fn stage_start_is_on_time(
   }
 }
 
-// A release that's skipped takes work out of each window, and opens none.
-pub proof fn skip_is_on_time(schedule: Schedule, rank: Int, now: Int, next_fault: Int, idle: Load) {
+// A task that goes on waiting, for a start that's no sooner, adds no work and opens no window.
+pub proof fn waiting_is_on_time(
+  schedule: Schedule,
+  rank: Int,
+  now: Int,
+  next_fault: Int,
+  idle: Load,
+) {
   require schedule.is_on_time(now, next_fault), 0 <= rank < schedule.loads.size
 
   spec load = schedule.loads[rank]

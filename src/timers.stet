@@ -68,38 +68,43 @@ pub inline fn Timers.is_release(self, index: Size) -> Bool {
   @next_alarm() == @cycles[index].next_release
 }
 
+// Takes note of the release that this task's alarm is for. The alarm stays until it's rearmed.
+pub inline fn Timers.pass_release(edit self, index: Size) {
+  proved require @is_next(index), @alarm_at(index) == @cycles[index].next_release <= time.max_ticks
+
+  spec was = (old @cycles)[index]
+  spec passed = Cycle { ..was, next_release: was.next_release + was.period }
+
+  claim identical(self, Timers { ..old self, cycles: (old @cycles).with_item_at(index, passed) })
+
+  @cycles[index].next_release += @cycles[index].period
+}
+
 // Sets the timer of the task whose alarm is next again: for the end of the slot, if its job starts
 // one at this alarm, and otherwise for its next release.
-// It has two callers, and a real call would make the kernel 5% slower.
+// It has several callers, and a real call would make the kernel 5% slower.
 pub inline fn Timers.rearm(edit self, index: Size, starts_slot: Bool) {
-  proved require @is_next(index), @alarm_at(index) <= time.max_ticks
-  proved require if starts_slot and @alarm_at(index) != @cycles[index].next_release {
+  proved require @is_next(index), @alarm_at(index) < @cycles[index].next_release
+  proved require if starts_slot {
     @alarm_at(index) + @cycles[index].slot <= @cycles[index].next_release
   }
 
-  spec was = (old @cycles)[index]
-  spec rang_at = (old self).alarm_at(index)
+  spec cycle = (old @cycles)[index]
 
-  claim @cycles.size == old @cycles.size
-  claim @cycles[index] == Cycle { ..was, next_release: @cycles[index].next_release }
-  claim @cycles[index].next_release
-    == was.next_release + if rang_at == was.next_release { was.period } else { 0 }
+  claim @cycles == old @cycles
   claim @alarm_at(index)
-    == if starts_slot { rang_at + was.slot } else { @cycles[index].next_release }
+    == if starts_slot { (old self).alarm_at(index) + cycle.slot } else { cycle.next_release }
 
   claim every other in 0..@cycles.size {
-    other == index
-      or @cycles[other] == (old @cycles)[other] and @alarm_at(other) == (old self).alarm_at(other)
+    other == index or @alarm_at(other) == (old self).alarm_at(other)
   }
 
   claim every now: Ticks {
     if (old self).alarm_at(index) <= now { @lag(now) < (old self).lag(now) }
   }
 
-  at = @next_alarm()
-  edit cycle = @cycles[index]
-  if at == cycle.next_release { cycle.next_release += cycle.period }
-  next = Timer { at: if starts_slot { at + cycle.slot } else { cycle.next_release }, index }
+  Cycle { slot, next_release, period: _ } = @cycles[index]
+  next = Timer { at: if starts_slot { @next_alarm() + slot } else { next_release }, index }
   @queue.replace_first(next, is_sooner)
   @by_index = proof_only(@by_index.with_item_at(index, next))
 }

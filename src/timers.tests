@@ -9,6 +9,7 @@ fn alarms(cycles: [Cycle], end: Ticks, slots: Size = 1) -> List<(Int, Int, Bool)
     index = timers.due(now) else panic("an alarm is due")
     is_release = timers.is_release(index)
     seen.push((now, index, is_release))
+    if is_release { timers.pass_release(index) }
     slots_left[index] = if is_release { slots } else { slots_left[index] - 1 }
     timers.rearm(index, starts_slot: slots_left[index] > 0)
   }

@@ -11,7 +11,7 @@ fn cycle_of(task: StagedTask) -> Cycle {
 // At its task's alarm, a stage that's undecided has reached the end of its slot, and one that's
 // waiting has reached the start.
 fn Kernel.wake_critical(edit self, rank: Size) {
-  proved require rank < @critical.size, @timers.is_next(rank), @timers.alarm_at(rank) <= @now
+  proved require @is_ringing(rank)
   claim if old @report.faults_too_close == 0 { Board.withhold never called }
   claim before Board.withhold(job, at, _) {
     (old @plan).is_by_deadline(job, at) and (old @plan).is_slot_end(job, at)
@@ -22,59 +22,71 @@ fn Kernel.wake_critical(edit self, rank: Size) {
   // Only a stage that begins costs an alarm. Otherwise the task sleeps until its next release.
   claim @critical[rank].ballot.is_voting or @timers.alarm_at(rank) == @critical[rank].next_release()
 
-  spec was = self
-  is_release = @timers.is_release(rank)
-  edit task = @critical[rank]
-  if task.ballot.is_voting {
-    proof stages.each_stage_has_a_slot_end(task.task, task.ballot.stage)
-    task.expire(@now)
-    @ready_critical.remove(rank)
-    @report.withheld_late += 1
+  if @critical[rank].ballot.is_voting { @withhold_late(rank) }
+  if @timers.is_release(rank) { @release_or_skip(rank) }
+  if @critical[rank].ballot.is_open {
+    @begin_stage(rank)
+  } else {
+    @timers.rearm(rank, starts_slot: false)
   }
+}
 
-  if is_release and @is_paused[task.ballot.job.task] {
+inline fn Kernel.withhold_late(edit self, rank: Size) {
+  proved require @is_ringing(rank), @critical[rank].ballot.is_voting
+  claim not @critical[rank].ballot.is_open, identical(@timers, old @timers)
+
+  edit task = @critical[rank]
+  proof stages.each_stage_has_a_slot_end(task.task, task.ballot.stage)
+  task.expire(@now)
+  @ready_critical.remove(rank)
+  @report.withheld_late += 1
+}
+
+// A job that's released is left waiting for its first stage, which is due at once.
+inline fn Kernel.release_or_skip(edit self, rank: Size) {
+  proved require @is_ringing(rank), not @critical[rank].ballot.is_voting
+  proved require @now == @critical[rank].next_release()
+  claim @is_ringing(rank), not @critical[rank].ballot.is_voting
+  claim @now < @critical[rank].next_release(), @timers.lag(@now) == (old @timers).lag(@now)
+
+  spec was = self
+  @timers.pass_release(rank)
+  edit task = @critical[rank]
+  if @is_paused[task.ballot.job.task] {
     task.skip(@now)
-    @schedule = proof_only(@schedule.with_load(rank, task.load()))
-    proof if was.report.faults_too_close == 0 {
-      schedule.skip_is_on_time(was.schedule, rank, @now, was.next_fault(), task.load())
-    }
-  } else if is_release {
+  } else {
     task.release(@now)
     @report.released += 1
   }
 
-  @timers.rearm(rank, starts_slot: task.ballot.is_open)
-  if task.ballot.is_open {
-    task.begin_stage()
-    @ready_critical.add(rank)
-    @fault_free_backlog = @fault_free_backlog.checked_add(task.fault_free_ticks())
-      else panic("admission keeps the backlog within the longest response time")
-
-    // Such a stage is never agreed, so no job is counted twice.
-    if task.run.is_over_cost() { @report.over_cost += 1 }
-    @schedule = proof_only(@schedule.after_stage_begins(rank, task.load()))
-    proof if was.report.faults_too_close == 0 {
-      prove was.schedule.loads.map(load => load.counted)
-        == timings_of(@plan.counted.tasks, @plan.ranking)
-      schedule.stage_start_is_on_time(was.schedule, rank, @now, was.next_fault(), task.load())
-      schedule.undecided_stages_have_time(@schedule, @now, was.next_fault())
-    }
+  @schedule = proof_only(@schedule.with_load(rank, task.load()))
+  proof if was.report.faults_too_close == 0 {
+    schedule.waiting_is_on_time(was.schedule, rank, @now, was.next_fault(), task.load())
   }
+}
 
-  // Each open job has just been read, or keeps the input that it had. Importers prove this again,
-  // and without these steps their search may give up.
-  prove if is_release and @critical[rank].ballot.is_open {
-    was.is_input(@critical[rank].ballot.job, @critical[rank].job_input)
-  }
+inline fn Kernel.begin_stage(edit self, rank: Size) {
+  proved require @is_ringing(rank)
+  proved require @critical[rank].ballot.is_open, not @critical[rank].ballot.is_voting
+  claim @critical[rank].ballot.is_voting, @timers.lag(@now) < (old @timers).lag(@now)
 
-  prove every other, each in @critical {
-    if each.ballot.is_open and not (other == rank and is_release) {
-      before = was.critical[other]
-      before.ballot.is_open
-        and before.ballot.job == each.ballot.job
-        and before.job_input == each.job_input
-        and was.is_input(before.ballot.job, before.job_input)
-    }
+  spec was = self
+  @timers.rearm(rank, starts_slot: true)
+  edit task = @critical[rank]
+  task.begin_stage()
+  @ready_critical.add(rank)
+  @fault_free_backlog = @fault_free_backlog.checked_add(task.fault_free_ticks())
+    else panic("admission keeps the backlog within the longest response time")
+
+  // Such a stage is never agreed, so no job is counted twice.
+  if task.run.is_over_cost() { @report.over_cost += 1 }
+
+  @schedule = proof_only(@schedule.after_stage_begins(rank, task.load()))
+  proof if was.report.faults_too_close == 0 {
+    prove was.schedule.loads.map(load => load.counted)
+      == timings_of(@plan.counted.tasks, @plan.ranking)
+    schedule.stage_start_is_on_time(was.schedule, rank, @now, was.next_fault(), task.load())
+    schedule.undecided_stages_have_time(@schedule, @now, was.next_fault())
   }
 }
 
@@ -83,6 +95,7 @@ fn Kernel.wake_optional(edit self, index: Size) {
   claim @timers.lag(@now) < (old @timers).lag(@now)
 
   is_release = @timers.is_release(index)
+  if is_release { @timers.pass_release(index) }
   @timers.rearm(index, starts_slot: is_release)
   rank = index - @critical.size
   edit task = @optional[rank]

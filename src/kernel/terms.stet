@@ -77,6 +77,11 @@ spec fn Kernel.is_most_urgent(self, rank: Int) -> Bool {
     and every higher in 0..rank { not @critical[higher].ballot.is_voting }
 }
 
+// Whether the next alarm is due, and is this critical task's.
+spec fn Kernel.is_ringing(self, rank: Int) -> Bool {
+  rank < @critical.size and @timers.is_next(rank) and @timers.alarm_at(rank) <= @now
+}
+
 spec fn Kernel.is_quiet_for(self, ticks: Int) -> Bool {
   @now + ticks <= time.max_ticks
     and @faults.is_quiet_before(@now + ticks)
