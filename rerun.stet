@@ -192,30 +192,18 @@ pub fn Kernel.run_until(edit self, end: Ticks) uses Board {
 
   spec start = self
   while @now < end {
-    invariant @has_skipped_since(start) and @has_read_since(start)
-    invariant @has_inputs_since(start)
+    invariant @has_skipped_since(start) and @has_read_since(start) and @has_inputs_since(start)
     invariant @has_told_endings_since(start) and @has_counted_since(start)
-    invariant if start.is_between_ticks() { @is_between_ticks() }
-    decreases end - @now
+    invariant if start.is_between_ticks() { @now < end or @is_between_ticks() }
+    decreases (end - @now, @timers.lag(@now), @faults.waiting())
 
-    while @timers.due(@now) is some(index) {
-      invariant @has_skipped_since(start) and @has_read_since(start)
-      invariant @has_inputs_since(start)
-      invariant @has_told_endings_since(start) and @has_counted_since(start)
-      decreases @timers.lag(@now)
-
+    // In each tick the alarms come first, and then the faults. Only after both does time pass.
+    if @timers.due(@now) is some(index) {
       if index < @critical.size { @wake_critical(index) } else { @wake_optional(index) }
-    }
-
-    while @faults.is_due(@now) {
-      invariant @has_skipped_since(start) and @has_read_since(start)
-      invariant @has_inputs_since(start)
-      invariant @has_told_endings_since(start) and @has_counted_since(start)
-      decreases @faults.waiting()
-
+    } else if @faults.is_due(@now) {
       @strike()
+    } else {
+      @dispatch(Span(@timers.quiet_until(@faults.quiet_until(end)) - @now))
     }
-
-    @dispatch(Span(@timers.quiet_until(@faults.quiet_until(end)) - @now))
   }
 }
