@@ -27,7 +27,6 @@ These are the ones that SPEC.md and README.md don't give.
 - A task with no room is refused for its deadline if its slot is no longer than the spacing, and
   otherwise for the spacing. A slot of zero has no room. The most urgent such task is the one named.
 - A stage's cost includes comparing its outputs, and handing an output on takes no time.
-- Each run's output starts as zeros.
 - A run that reaches its stage's declared cost without finishing is stopped, and has no vote. After
   two stopped runs, the job is withheld without a third. There's never a fourth run.
 - A stage may be agreed exactly as its slot ends, and an optional job may finish exactly at its

@@ -1,13 +1,28 @@
 # rerun
 
-A real-time kernel for one simulated processor, on which a passing fault can spoil a calculation. It
-runs each critical job twice from the same saved input, and holds the output until two runs agree.
-If they don't, a third run decides. Admission reserves the time for that run, and optional work uses
-it otherwise. A long job can be cut into stages, and each is then checked in that way. You inject
-faults, and it reports corrections, withheld outputs and displaced work.
+This package is a real-time kernel for one simulated processor, on which a passing electrical fault
+can spoil a calculation. Use it to find out whether a set of periodic tasks, such as a drone's
+steering and its camera, can survive such faults, and what that costs.
 
-## Using it
-Add the package with `stet add PATH/TO/rerun drone/rerun`. Then:
+The kernel runs each critical job twice from the same saved input, and holds the output until two
+runs agree. If they don't, a third run decides. Admission reserves the time for that run, and
+optional work uses it otherwise. You inject faults, and the kernel reports corrections, withheld
+outputs and displaced work.
+
+You declare what each job costs, and how far apart faults are. While both stay true, every critical
+job publishes the right output by its deadline. [What's proved](#whats-proved) gives that promise in
+full, and its limits.
+
+## Running a first flight
+Make a project, and add the package to it:
+
+    stet new flight tool empty
+    cd flight
+    stet add PATH/TO/rerun drone/rerun
+
+Put this program in src/main.stet, and run it with `stet run src/main.stet`. It admits one critical
+task, runs it beside an optional one, and spoils a run of its second job. Every example on this page
+is a whole program that runs in the same way, and prints what's shown below it.
 
 ```stet
 import drone/rerun { CriticalTask, Fault, Kernel, Plan, Ticks, Timing }
@@ -56,10 +71,12 @@ ticks          21 critical (3 in third runs), 9 optional, 0 idle
 displaced      3 ticks in which faults kept optional work waiting
 ```
 
+These are the names that you need for ordinary tasks:
+
 | Name | What it is |
 |-|-|
 | `Timing` | A task's `period`, its `deadline` (at most the period), the `cost` of one run, and the `offset` of its first job. All are in ticks, whose length is up to you |
-| `CriticalTask` | A Timing, the sizes of its buffers and a `compute` function. `run_time` can say how long a run really takes on a given input |
+| `CriticalTask` | A Timing, the sizes of its buffers and a `compute` function, whose output starts as zeros. `run_time` can say how long a run really takes on a given input |
 | `Plan.admit` | Gives each task's worst `response_times`, or fails with `:may_miss_deadline(task)` or `:may_meet_two_faults(task)` |
 | `Kernel.new` | Makes a kernel for a plan, and any optional tasks. It can be moved, but not copied |
 | `kernel.inject` | Schedules a fault. `:flip(bit)` spoils a run's output, and `:hang` keeps the run from finishing |
@@ -67,18 +84,37 @@ displaced      3 ticks in which faults kept optional work waiting
 | `kernel.run_until` | Runs the ticks before the one given. Call it as often as you like |
 | `Board` | The port that you provide, for sensors and motors. A job's `task` is a position in the list that you passed |
 
-The demo flies a drone with no faults, with faults as declared, and in a storm:
+The demo flies a drone with no faults, with faults as declared, and in a storm. Run it from the
+package's own folder:
 
     stet build demo/main.stet -o tmp/demo && tmp/demo
 
 ## A long job in stages
 A job that could outlast the fault spacing is refused, since two faults could reach it. Give it as a
-list of stages, and only each stage has to fit. With the same `double` and `Drone` as above:
+list of stages, and only each stage has to fit. Here both stages of the first job meet a fault:
 
 ```stet
-import drone/rerun { Stage, StagedPlan, StagedTask }
+import drone/rerun { Fault, Kernel, Stage, StagedPlan, StagedTask, Ticks }
+import drone/rerun/board { Board, Job, OptionalEnd, Withheld }
 
 fn add_one(input: [u8], edit output: [u8]) { output[0] = input[0] + 1 }
+fn double(input: [u8], edit output: [u8]) { output.store_le16(0, 2 * u16(input[0])) }
+
+type Drone {}
+
+Drone is Board {
+  fn read_input(self, _job: Job, edit input: [u8]) { input[0] = 21 }
+
+  fn publish(self, job: Job, now: Ticks, output: [u8]) {
+    Console.print("job {job.number} gives {output.load_le16(0)} at tick {now}")
+  }
+
+  fn withhold(self, job: Job, _now: Ticks, reason: Withheld) {
+    Console.print("job {job.number} is withheld: {reason}")
+  }
+
+  fn end_optional(self, _job: Job, _now: Ticks, _end: OptionalEnd) {}
+}
 
 fn main() {
   stages = [
@@ -113,22 +149,47 @@ agreed by the end of its own slot. If it isn't, the job is withheld, and no late
 |-|-|
 | `Stage` | A `cost`, an `output_size`, a `compute` function and perhaps a `run_time`, as in a CriticalTask |
 | `StagedTask` | A `period`, `deadline`, `offset` and `input_size`, and one or more `stages` |
-| `StagedTask.of` | Gives a CriticalTask as a list of one stage, to go in the same plan. It behaves just as before |
+| `StagedTask.of` | Gives a CriticalTask as a list of one stage, to go in the same plan. It behaves just as the CriticalTask does |
 | `StagedPlan.admit` | As `Plan.admit`. A staged task's response time is an upper bound, which it may never reach |
 | `Kernel.staged` | As `Kernel.new`, for a StagedPlan |
 
 ## Pausing a task
-Pause a critical task, ordinary or staged, while it isn't needed, and other work gets its time. With
-the `plan` and `Drone` of the first example:
+Pause a critical task, ordinary or staged, while it isn't needed, and other work gets its time. This
+program skips its task's second and third jobs:
 
 ```stet
-var kernel = Kernel.new(plan)
-with Board = Drone {} {
-  kernel.run_until(8)
-  kernel.pause(0)
-  kernel.run_until(25)
-  kernel.resume(0)
-  kernel.run_until(40)
+import drone/rerun { CriticalTask, Kernel, Plan, Ticks, Timing }
+import drone/rerun/board { Board, Job, OptionalEnd, Withheld }
+
+fn double(input: [u8], edit output: [u8]) { output.store_le16(0, 2 * u16(input[0])) }
+
+type Drone {}
+
+Drone is Board {
+  fn read_input(self, _job: Job, edit input: [u8]) { input[0] = 21 }
+
+  fn publish(self, job: Job, now: Ticks, output: [u8]) {
+    Console.print("job {job.number} gives {output.load_le16(0)} at tick {now}")
+  }
+
+  fn withhold(self, job: Job, _now: Ticks, reason: Withheld) {
+    Console.print("job {job.number} is withheld: {reason}")
+  }
+
+  fn end_optional(self, _job: Job, _now: Ticks, _end: OptionalEnd) {}
+}
+
+fn main() {
+  timing = Timing { period: 10, deadline: 10, cost: 3 }
+  steering = CriticalTask { timing, input_size: 1, output_size: 2, compute: double }
+  var kernel = Kernel.new(Plan.admit([steering], fault_spacing: 50))
+  with Board = Drone {} {
+    kernel.run_until(8)
+    kernel.pause(0)
+    kernel.run_until(25)
+    kernel.resume(0)
+    kernel.run_until(40)
+  }
 }
 ```
 ```text

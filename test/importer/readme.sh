@@ -9,21 +9,6 @@ block() {
   ' README.md
 }
 
-# Prints an example, with whatever it leaves out taken from the first one.
-program() {
-  if block stet "$1" | grep -q ' is Board '; then
-    block stet "$1"
-  elif block stet "$1" | grep -q '^fn main'; then
-    block stet "$1" | grep '^import'
-    block stet 1 | sed '/^fn main/,$d'
-    block stet "$1" | grep -v '^import'
-  else
-    block stet 1 | sed '/^  plan = /q'
-    block stet "$1" | sed 's/^./  &/'
-    echo '}'
-  fi
-}
-
 # Each example of this kind, `staged` or `ordinary`, has to release from a project of its own, and
 # print what's shown below it.
 expect_examples_release() {
@@ -32,7 +17,7 @@ expect_examples_release() {
   for number in $(seq "$examples"); do
     if block stet "$number" | grep -q Staged; then kind=staged; else kind=ordinary; fi
     [ "$kind" = "$1" ] || continue
-    program "$number" | expect_release "example_$number" "$(block text "$number")" || status=1
+    block stet "$number" | expect_release "example_$number" "$(block text "$number")" || status=1
   done
   return $status
 }
