@@ -42,10 +42,12 @@ pub type Report = reports.Report
 // Optional tasks need no admission. They share what time is left, and an earlier one goes first.
 pub fn Kernel.new(plan: Plan, optional: [Timing] = []) -> Kernel {
   claim identical(result.plan, StagedPlan.of(plan))
-  claim result.now == 0, result.is_paused.size == plan.tasks.size
   claim result.faults.injected.is_empty(), result.report == Report {}
   claim every job: Job { not result.has_reached(job) }
   claim result.is_between_ticks(), every is_paused in result.is_paused { not is_paused }
+
+  // For importers (IMPORTERS.md).
+  claim result.now == 0, result.is_paused.size == plan.tasks.size
 
   Kernel.staged(StagedPlan.of(plan), optional)
 }
@@ -53,9 +55,11 @@ pub fn Kernel.new(plan: Plan, optional: [Timing] = []) -> Kernel {
 // The same, for tasks that have stages.
 pub fn Kernel.staged(plan: StagedPlan, optional: [Timing] = []) -> Kernel {
   claim identical(result.plan, plan), result.faults.injected.is_empty(), result.report == Report {}
-  claim result.now == 0, result.is_paused.size == plan.tasks.size
   claim every job: Job { not result.has_reached(job) }
   claim result.is_between_ticks(), every is_paused in result.is_paused { not is_paused }
+
+  // For importers (IMPORTERS.md).
+  claim result.now == 0, result.is_paused.size == plan.tasks.size
 
   critical = plan.ranking.map(position => Critical.new(plan, position))
   spec start = Schedule {

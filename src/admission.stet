@@ -57,6 +57,7 @@ pub fn Plan.admit(tasks: [CriticalTask], fault_spacing: Span) -> Plan fails Refu
     identical(result.tasks[..], tasks) and result.fault_spacing == fault_spacing
   }
 
+  // For importers (IMPORTERS.md).
   claim if succeeds { result.response_times.size == tasks.size }
 
   // No shorter window would have done.

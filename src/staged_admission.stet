@@ -39,6 +39,7 @@ pub fn StagedPlan.admit(tasks: [StagedTask], fault_spacing: Span) -> StagedPlan 
     identical(result.tasks[..], tasks) and result.fault_spacing == fault_spacing
   }
 
+  // For importers (IMPORTERS.md).
   claim if succeeds { result.response_times.size == tasks.size }
 
   // A slot of zero has no room, and would rank first.
@@ -85,8 +86,10 @@ pub fn StagedPlan.admit(tasks: [StagedTask], fault_spacing: Span) -> StagedPlan 
 // The same plan, with each task as a list of one stage.
 pub fn StagedPlan.of(plan: Plan) -> StagedPlan {
   claim identical(result.tasks, plan.tasks.map(StagedTask.of))
-  claim result.tasks.size == plan.tasks.size
   claim result.fault_spacing == plan.fault_spacing and result.response_times == plan.response_times
+
+  // For importers (IMPORTERS.md).
+  claim result.tasks.size == plan.tasks.size
 
   // What's proved of a kernel's staged plan holds of this one.
   claim every job: Job { result.releases(job) == plan.releases(job) }
@@ -104,8 +107,7 @@ pub fn StagedPlan.of(plan: Plan) -> StagedPlan {
   }
 }
 
-// Admission reads nothing of the result but its timing. Its `compute` still has to be the caller's:
-// if this package stores a function of its own as one, importers can't be released.
+// Admission reads nothing of the result but its timing.
 fn count_as_ordinary(task: StagedTask) -> CriticalTask {
   require task.slot() > 0
   claim is_counted_as(task, result.timing)
@@ -114,6 +116,8 @@ fn count_as_ordinary(task: StagedTask) -> CriticalTask {
   costliest = task.stages.max_by(stage => stage.cost) else panic("a task has at least one stage")
   period = if task.stages.size == 1 { task.period } else { slot }
   timing = Timing { period, deadline: slot, cost: costliest.cost }
+
+  // For importers (IMPORTERS.md), this borrows a `compute` of the caller's.
   CriticalTask { timing, input_size: 0, output_size: 0, compute: costliest.compute }
 }
 

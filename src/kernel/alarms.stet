@@ -9,7 +9,7 @@ fn cycle_of(task: StagedTask) -> Cycle {
 }
 
 // At its task's alarm, a stage that's undecided has reached the end of its slot, and one that's
-// waiting has reached the start.
+// waiting has reached the start. Keep its steps in small functions, for importers (IMPORTERS.md).
 fn Kernel.wake_critical(edit self, rank: Size) {
   proved require @is_ringing(rank)
   claim if old @report.faults_too_close == 0 { Board.withhold never called }
@@ -31,6 +31,7 @@ fn Kernel.wake_critical(edit self, rank: Size) {
   }
 }
 
+// Gives up on a job whose stage is undecided as its slot ends.
 inline fn Kernel.withhold_late(edit self, rank: Size) {
   proved require @is_ringing(rank), @critical[rank].ballot.is_voting
   claim not @critical[rank].ballot.is_open, identical(@timers, old @timers)
@@ -65,6 +66,7 @@ inline fn Kernel.release_or_skip(edit self, rank: Size) {
   }
 }
 
+// Makes the stage that a job is waiting for ready to run, until its slot ends.
 inline fn Kernel.begin_stage(edit self, rank: Size) {
   proved require @is_ringing(rank)
   proved require @critical[rank].ballot.is_open, not @critical[rank].ballot.is_voting

@@ -144,7 +144,7 @@ fn Kernel.run_optional(edit self, rank: Size, limit: Span) {
 fn pass_time(edit now: Ticks, edit backlog: Int, ticks: Span) {
   proved require now + ticks <= time.max_ticks, backlog >= 0
 
-  // Without this, a caller's guards can't use what `run_until` claims of the clock.
+  // For importers (IMPORTERS.md).
   claim now == old now + ticks
 
   now += ticks

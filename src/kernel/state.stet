@@ -40,8 +40,7 @@ pub unique type Kernel {
     @schedule.window_lengths[rank] == @plan.counted.response_times[position]
   }
 
-  // A caller's guards can only use claims that are short and quick to prove. So these, and the like
-  // on other functions, are stated even where they follow from longer ones.
+  // These two are for importers (IMPORTERS.md).
   claim every method { @is_paused.size == old @is_paused.size }
   claim every pub method except [run_until] { @now == old @now }
 

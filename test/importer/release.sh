@@ -1,12 +1,12 @@
 # For the scripts that release a program from a project of its own. A release there checks the
-# package in ways that the package's own release doesn't.
+# package in ways that the package's own release doesn't. IMPORTERS.md says which.
 
 package=$PWD
 work=$(mktemp -d)
 trap 'rm -rf "$work"' EXIT
 
-# Releases the program that's on standard input, and runs it. The arguments are its name, and what
-# it has to print.
+# Proves, releases and runs the program that's on standard input. The arguments are its name, and
+# what it has to print.
 expect_release() (
   cat > "$work/$1.stet"
   cd "$work"
@@ -15,8 +15,9 @@ expect_release() (
       cd "$1" &&
       stet add "$package" drone/rerun &&
       cp "$work/$1.stet" src/main.stet &&
+      stet prove &&
       stet release
-  } > "$work/log" 2>&1 || { echo "$1 should release:"; cat "$work/log"; exit 1; }
+  } > "$work/log" 2>&1 || { echo "$1 should prove and release:"; cat "$work/log"; exit 1; }
 
   out/main > "$work/printed" || { echo "$1 failed"; exit 1; }
   printf '%s\n' "$2" | diff - "$work/printed" || { echo "$1 printed something else"; exit 1; }
